@@ -1,0 +1,193 @@
+// Points, and the exact tests that decide the shape of the mesh. All lengths are millimetres.
+
+// A million kilometres, which is beyond any map projection. It keeps the tests within 128 bits.
+pub const max_coordinate = 1_000_000_000_000
+pub const max_height = 1_000_000_000
+
+pub type Coordinate = Int where -max_coordinate <= it <= max_coordinate
+pub type Height = Int where -max_height <= it <= max_height
+
+pub data Location { x: Coordinate, y: Coordinate }
+pub data Point { at: Location, height: Height }
+
+const max_span = 2 * max_coordinate
+const max_product = 2 * i128(max_span) * max_span
+
+type Span = Int where -max_span <= it <= max_span
+
+// A cross product or a dot product of two vectors between locations.
+pub type Product = i128 where -max_product <= it <= max_product
+
+// Orders locations by x, and then by y. Along any straight line, that's their order on the line.
+pub fn Location.precedes(self, other: Location) -> Bool {
+  @x < other.x or (@x == other.x and @y < other.y)
+}
+
+fn add_products(a: Span, b: Span, c: Span, d: Span) -> Product {
+  claim never panics
+  claim result == a * b + c * d
+
+  i128(a) * b + i128(c) * d
+}
+
+// The shoelace formula.
+pub spec fn double_area(a: Location, b: Location, c: Location) -> Int {
+  (a.x * b.y - b.x * a.y) + (b.x * c.y - c.x * b.y) + (c.x * a.y - a.x * c.y)
+}
+
+// Returns twice the triangle's area. It's positive if `c` is to the left of the line from `a` to
+// `b`, negative if it's to the right, and zero if it's on the line.
+pub fn turn(a: Location, b: Location, c: Location) -> Product {
+  claim never panics
+  claim result == double_area(a, b, c)
+
+  add_products(b.x - a.x, c.y - a.y, a.y - b.y, c.x - a.x)
+}
+
+// The square of the distance between two locations.
+pub spec fn square(a: Location, b: Location) -> Int {
+  (a.x - b.x) * (a.x - b.x) + (a.y - b.y) * (a.y - b.y)
+}
+
+pub fn squared_distance(a: Location, b: Location) -> Product {
+  claim never panics
+  claim result == square(a, b)
+
+  add_products(a.x - b.x, a.x - b.x, a.y - b.y, a.y - b.y)
+}
+
+// Lift each location onto the bowl z = x² + y². A point is inside a triangle's circle just when
+// it's then below the triangle's plane, so a Delaunay mesh is the one that lies lowest.
+pub spec fn lift(a: Location) -> Int { a.x * a.x + a.y * a.y }
+
+// Six times the volume below a lifted triangle.
+pub spec fn lifted_volume(a: Location, b: Location, c: Location) -> Int {
+  double_area(a, b, c) * (lift(a) + lift(b) + lift(c))
+}
+
+// The textbook in-circle determinant. If a, b and c run counterclockwise, it's positive when `d` is
+// inside their circle, and zero when it's on it.
+pub spec fn circle_determinant(a: Location, b: Location, c: Location, d: Location) -> Int {
+  lift(a) * double_area(b, c, d)
+    - lift(b) * double_area(a, c, d)
+    + lift(c) * double_area(a, b, d)
+    - lift(d) * double_area(a, b, c)
+}
+
+const digit_base = 1 << 41
+
+// A number of up to 168 bits, whose value is `high * digit_base + low`.
+data Wide { high: WidePart, low: WidePart }
+
+type WidePart = i128 where -max_product * (2 * digit_base) <= it <= max_product * (2 * digit_base)
+
+fn multiply(a: Product, b: Product) -> Wide {
+  claim never panics
+  claim result.high * digit_base + result.low == a * b
+
+  Wide { high: a / digit_base * b, low: a % digit_base * b }
+}
+
+fn sign_of_sum(a: Wide, b: Wide, c: Wide) -> Int {
+  spec sum = (a.high + b.high + c.high) * digit_base + a.low + b.low + c.low
+  claim never panics
+  claim (result > 0) == (sum > 0) and (result < 0) == (sum < 0)
+
+  low = a.low + b.low + c.low
+  high = a.high + b.high + c.high + low / digit_base
+  Int(if high != 0 { high.sign() } else { (low % digit_base).sign() })
+}
+
+// Returns the sign of `circle_determinant`.
+fn circle_side(a: Location, b: Location, c: Location, d: Location) -> Int {
+  claim never panics
+  claim (result > 0) == (circle_determinant(a, b, c, d) > 0)
+  claim (result < 0) == (circle_determinant(a, b, c, d) < 0)
+
+  sign_of_sum(
+    multiply(squared_distance(a, d), turn(d, b, c)),
+    multiply(squared_distance(b, d), turn(d, c, a)),
+    multiply(squared_distance(c, d), turn(d, a, b)),
+  )
+}
+
+fn later(a: Location, b: Location) -> Location {
+  if a.precedes(b) { b } else { a }
+}
+
+// Says whether the edge from `a` to `b` should give way to the one between `left` and `right`,
+// which are the far corners of the triangles on its two sides.
+//
+// If all four are on one circle, the last of them counts as just outside it. So a set of points has
+// only one mesh, whatever order they're added in.
+pub fn should_flip(a: Location, b: Location, left: Location, right: Location) -> Bool {
+  claim never panics
+  claim if circle_determinant(a, b, left, right) > 0 { result }
+  claim if circle_determinant(a, b, left, right) < 0 { not result }
+
+  side = circle_side(a, b, left, right)
+  if side != 0 { side > 0 } else { later(left, right).precedes(later(a, b)) }
+}
+
+// The two triangles that share an edge agree on whether to flip it.
+pub proof fn both_sides_agree(a: Location, b: Location, left: Location, right: Location) {
+  claim should_flip(a, b, left, right) == should_flip(b, a, right, left)
+}
+
+// An edge that a flip has made is never flipped straight back, even on a tie.
+pub proof fn flip_is_not_undone(a: Location, b: Location, left: Location, right: Location) {
+  claim not (should_flip(a, b, left, right) and should_flip(right, left, a, b))
+}
+
+// A flip never raises the lifted surface, and lowers it unless the four points are on one circle.
+pub proof fn flip_lowers_surface(a: Location, b: Location, left: Location, right: Location) {
+  spec before = lifted_volume(a, b, left) + lifted_volume(b, a, right)
+  spec after = lifted_volume(left, a, right) + lifted_volume(left, right, b)
+  claim if should_flip(a, b, left, right) {
+    after < before or (after == before and circle_determinant(a, b, left, right) == 0)
+  }
+}
+
+// A flip never folds the mesh. Where a point is inside its neighbor's circle, both new triangles
+// run counterclockwise, and they have the same area as the old two.
+pub proof fn flip_does_not_fold(a: Location, b: Location, left: Location, right: Location) {
+  require double_area(a, b, left) > 0, double_area(b, a, right) > 0
+  require should_flip(a, b, left, right)
+
+  claim double_area(left, a, right) > 0 and double_area(left, right, b) > 0
+  claim double_area(left, a, right) + double_area(left, right, b)
+    == double_area(a, b, left) + double_area(b, a, right)
+
+  corner_is_convex(a, b, left, right)
+  corner_is_convex(b, a, right, left)
+}
+
+proof fn corner_is_convex(a: Location, b: Location, left: Location, right: Location) {
+  require double_area(a, b, left) > 0, double_area(b, a, right) > 0
+  require circle_determinant(a, b, left, right) >= 0
+
+  claim double_area(left, a, right) > 0
+
+  // This is the determinant with `a` as the origin. Every term on the right is positive or zero.
+  prove square(a, b) * double_area(left, a, right)
+    == circle_determinant(a, b, left, right)
+      + square(a, left) * double_area(b, a, right)
+      + square(a, right) * double_area(a, b, left)
+  prove square(a, b) >= 0 and square(a, right) >= 0 and square(a, left) > 0
+
+  positive_factor(
+    square(a, b),
+    double_area(left, a, right),
+    circle_determinant(a, b, left, right),
+    square(a, left),
+    double_area(b, a, right),
+    square(a, right),
+    double_area(a, b, left),
+  )
+}
+
+proof fn positive_factor(k: Int, x: Int, rest: Int, a: Int, b: Int, c: Int, d: Int) {
+  require k * x == rest + a * b + c * d, k >= 0, rest >= 0, a > 0, b > 0, c >= 0, d >= 0
+
+  claim x > 0
+}
