@@ -1,0 +1,91 @@
+// The undo journal. It holds pages as they were before the change that's in progress, so that the
+// change may overwrite them in place. Removing the journal is what commits the change.
+//
+// Its first page is a Head, and each page after that is a copy of one from the mesh file.
+import bitset { BitSet }
+import bytes { Bytes }
+import io
+import ./page { Damaged, Page, PageNumber, page_size, sealed_number }
+
+pub const journal_name = "terrain.journal"
+
+const buffer_size = 64 * page_size
+
+// Each journal seals its copies with a new `salt`. So if a power cut leaves the blocks of an
+// earlier journal at the end of this one, they aren't taken for its own.
+data Head { salt: u32, header: List<u8> }
+Head is Bytes { is_saved = true }
+
+pub type Journal {
+  file: io.File,
+  salt: u32,
+  saved: BitSet = BitSet.new(),
+  pub readonly count: Size = 0,  // the number of copies, all of which are durable
+}
+
+// The journal appears with its head or not at all. `header` is kept for `undo` to return.
+pub fn Journal.begin(folder: io.Folder, header: [u8]) -> Journal {
+  head = Head { salt: u32(Random.below(1 << 32)), header: copy header }
+  var stored = List<u8>()
+  Page.starting_with(0, bytes.encode(head)).seal_into(edit stored)
+  folder.save_new(journal_name, stored)
+  Journal { file: folder.open_to_write(journal_name, create: false), salt: head.salt }
+}
+
+// Makes a durable copy of each of these pages that doesn't have one yet.
+pub fn Journal.save<E>(
+  edit self,
+  numbers: [PageNumber],
+  read_page: fn(edit Page) fails E | io.Error,
+) {
+  unsaved = numbers.filter(number => not @saved.has(number))
+  if unsaved.is_empty() { return }
+
+  var original = Page.blank(0), buffer = List<u8>()
+  var end = (1 + @count) * page_size
+  for index, number in unsaved {
+    original.number = number
+    read_page(edit original)
+    original.seal_into(edit buffer, @salt)
+    if buffer.size == buffer_size or index == unsaved.size - 1 {
+      @file.write_at(end, buffer)
+      end += buffer.size
+      buffer.clear()
+    }
+  }
+
+  @file.sync()
+  for number in unsaved { @saved.add(number) }
+  @count += unsaved.size
+}
+
+// Passes each copy to `restore`, and returns the header that the journal began with. A copy that's
+// cut short or torn ends the journal, since its page can't have been overwritten yet. But the first
+// `durable_count` are known to have been synced, so it's damage if one of them is bad.
+pub fn undo(folder: io.Folder, durable_count: Size, restore: fn(Page) fails io.Error) -> List<u8> {
+  file = folder.open_to_write(journal_name, create: false)
+  head = read_head(file) else fail Damaged { problem: "the journal's first page is unreadable" }
+
+  // A page mustn't be written over from a copy that another power cut could still take away.
+  file.sync()
+
+  var count = 0
+  while file.read_exact((1 + count) * page_size, page_size) is some(stored) {
+    number = sealed_number(stored, head.salt) else break
+    restore(Page { number, bytes: stored })
+    count += 1
+  }
+
+  if count < durable_count {
+    fail Damaged { problem: "only {count} of the journal's {durable_count} pages are readable" }
+  }
+
+  head.header
+}
+
+fn read_head(file: io.File) -> Head? {
+  stored = try file.read_exact(0, page_size)
+  if sealed_number(stored) != 0 { return none }
+  var at = 0
+  bytes.try_decode_at<Head>(stored, edit at)
+}

@@ -1,0 +1,48 @@
+import system { FakeDisk }
+
+with Fs, Disk, FileInfo, FileControl = FakeDisk.new()
+
+const path = "model/terrain.journal"
+
+// Journals the pages in groups. Each copy's first byte says which group it was read for.
+fn journal_of(groups: [List<PageNumber>]) -> io.Folder {
+  folder = io.Folder.open_or_create("model")
+  var journal = Journal.begin(folder, "header")
+  for round, numbers in groups {
+    journal.save(numbers, (edit page) => { page.bytes[0] = u8(round) })
+  }
+
+  folder
+}
+
+fn restored(folder: io.Folder, durable_count: Size) -> List<(Int, u8)> {
+  var pages = List<(Int, u8)>()
+  header = undo(folder, durable_count, page => pages.push((page.number, page.bytes[0])))
+  expect header == "header".bytes
+  pages
+}
+
+test "only the first copy of a page is kept" {
+  expect restored(journal_of([[4, 2], [2], [2, 9]]), 3) == [(4, 0), (2, 0), (9, 2)]
+}
+
+test "more pages than the buffer holds are all kept" {
+  numbers: List<PageNumber> = List.filled_by(130, i => i + 1)
+  expect restored(journal_of([numbers]), 130).map(page => page.0) == numbers.map(n => Int(n))
+}
+
+test "a bad copy ends the journal, and is damage if it was durable" {
+  folder = journal_of([[1, 2, 3]])
+  Fs.files[path][2 * page_size] ^= 1
+  expect restored(folder, 1) == [(1, 0)]
+  expect restored(folder, 2) fails Damaged { .. }
+}
+
+test "the blocks of an earlier journal aren't restored" {
+  journal_of([[1, 2]]).sync()
+  stale = copy io.read("model/terrain.journal")[page_size..]
+  io.remove("model/terrain.journal")
+  folder = journal_of([])
+  Fs.files[path].extend(stale)
+  expect restored(folder, 0).is_empty()
+}
