@@ -1,0 +1,193 @@
+// A model's folder, seen as numbered pages that change all together or not at all.
+//
+// A change journals each page before it first overwrites it, and commits by removing the journal.
+// Whoever opens the folder and finds a journal there undoes that change first.
+import bytes { Bytes }
+import file_changes
+import io
+import ./journal { Journal, journal_name }
+import ./page { Damaged, Page, PageNumber, max_pages, page_size, sealed_number }
+
+const mesh_name = "terrain.mesh"
+const signature = "terrain mesh 1\n"
+const buffer_size = 64 * page_size
+
+pub type PageCount = Int where 1 <= it <= max_pages
+
+// Page 0 holds the signature, and then this.
+data Header {
+  page_count: PageCount,
+  root: List<u8>,  // whatever the caller keeps beside its pages
+  // This is set during a change, to the number of copies in the journal that the file depends on.
+  // It shows when the journal has been lost or damaged.
+  journaled: Size? = none,
+}
+
+Header is Bytes { is_saved = true }
+
+pub type Access = read_only | read_write
+pub type FolderProblem = no_model | has_model
+
+pub type PageFile {
+  lock: io.Lock,
+  folder: io.Folder,
+  file: io.File,
+  header: Header,     // its page count and root are from before the change
+  journal: Journal?,  // none if it's only open to read
+}
+
+pub fn create(path: Path, root: [u8]) {
+  folder = io.Folder.open_or_create(path)
+  _lock = folder.lock()
+  if folder.exists(mesh_name) or folder.exists(journal_name) { fail FolderProblem.has_model }
+  folder.save_new(mesh_name, sealed_header(Header { page_count: 1, root: copy root }))
+}
+
+pub fn require_model(path: Path) {
+  if not io.exists("{path}/{mesh_name}") { fail FolderProblem.no_model }
+}
+
+// Waits for its turn. Readers share the model, and a writer has it alone.
+pub fn PageFile.open(path: Path, access: Access) -> PageFile {
+  require_model(path)
+  match access {
+    :read_only => open_to_read(path)
+    :read_write => open_to_write(path)
+  }
+}
+
+fn open_to_read(path: Path) -> PageFile {
+  loop {
+    folder = io.Folder.open_to_read(path)
+    lock = folder.lock(shared: true)
+    if not folder.exists(journal_name) {
+      file = folder.open(mesh_name)
+      header = settled_header(file)
+      return PageFile { lock, folder, file, header, journal: none }
+    }
+
+    _ = take lock
+    editable = io.Folder.open_to_edit(path)
+    _lock = editable.lock()
+    recover(editable)
+  }
+}
+
+fn open_to_write(path: Path) -> PageFile {
+  folder = io.Folder.open_to_edit(path)
+  lock = folder.lock()
+  recover(folder)
+  _ = file_changes.remove_temps(path)
+  file = folder.open_to_write(mesh_name, create: false)
+  header = settled_header(file)
+  journal = Journal.begin(folder, bytes.encode(header))
+  PageFile { lock, folder, file, header, journal }
+}
+
+// Undoes an unfinished change. If this is cut short too, running it again finishes it.
+fn recover(folder: io.Folder) {
+  if not folder.exists(journal_name) { return }
+
+  file = folder.open_to_write(mesh_name, create: false)
+
+  // A power cut may have torn the header, and then all that's known is what's in the journal.
+  durable_count = read_header(file)?.journaled else 0
+  saved = journal.undo(folder, durable_count, original => {
+    var stored = List<u8>()
+    original.seal_into(edit stored)
+    file.write_at(original.number * page_size, stored)
+  })
+
+  header = bytes.try_decode<Header>(saved)
+    else fail Damaged { problem: "the journal's header is unreadable" }
+  file.resize(header.page_count * page_size)
+  settle(folder, file, header)
+}
+
+// Makes what's in the file the model's state.
+fn settle(folder: io.Folder, file: io.File, header: Header) {
+  // The journal is only given up once the pages are durable.
+  claim before io.Folder.remove(_, _, _) { io.File.sync returned _ }
+
+  file.write_at(0, sealed_header(header))
+  file.sync()
+  folder.remove(journal_name)
+}
+
+fn sealed_header(header: Header) -> List<u8> {
+  var stored = List<u8>()
+  Page.starting_with(0, concat([signature, bytes.encode(header)])).seal_into(edit stored)
+  stored
+}
+
+fn read_header(file: io.File) -> Header? {
+  stored = try file.read_exact(0, page_size)
+  if sealed_number(stored) != 0 or not stored.starts_with(signature) { return none }
+  var at: Int = signature.size
+  bytes.try_decode_at<Header>(stored, edit at)
+}
+
+fn settled_header(file: io.File) -> Header {
+  header = read_header(file) else fail Damaged { problem: "the header is unreadable" }
+  if header.journaled is not none {
+    fail Damaged { problem: "a change was cut short, and its journal is missing" }
+  }
+
+  if file.size() != header.page_count * page_size {
+    fail Damaged { problem: "the file doesn't have the {header.page_count} pages that it should" }
+  }
+
+  header
+}
+
+// The number of pages when the file was opened, which includes the header.
+pub fn PageFile.page_count(self) -> PageCount { @header.page_count }
+
+pub fn PageFile.root(self) -> [u8] { @header.root }
+
+// Fills in the bytes of the page with that number.
+pub fn PageFile.read(self, edit page: Page) { read_page(@file, edit page) }
+
+fn read_page(file: io.File, edit page: Page) {
+  size = file.read_at(page.number * page_size, edit page.bytes)
+  if size < page_size or sealed_number(page.bytes) != page.number {
+    fail Damaged { problem: "page {page.number} is unreadable" }
+  }
+}
+
+// Writes pages in place, as part of the change. It's quickest if they're in order.
+pub fn PageFile.write(edit self, pages: [read Page]) {
+  // Nothing is overwritten until the journal has saved it.
+  claim before write_runs(_, _) { Journal.save returned _ }
+
+  edit journal = @journal else panic("the file is only open to read")
+
+  // New pages need no copy, since undoing the change cuts them off.
+  existing = pages.map(page => page.number).filter(number => number < @header.page_count)
+  journal.save(existing, (edit original) => read_page(@file, edit original))
+  if @header.journaled != journal.count {
+    @header.journaled = journal.count
+    @file.write_at(0, sealed_header(@header))
+  }
+
+  write_runs(@file, pages)
+}
+
+// Writes pages that follow one another with one call.
+fn write_runs(file: io.File, pages: [read Page]) {
+  var run = List<u8>()
+  for index, page in pages {
+    page.seal_into(edit run)
+    if run.size == buffer_size or pages.get(index + 1)?.number != page.number + 1 {
+      file.write_at((page.number + 1) * page_size - run.size, run)
+      run.clear()
+    }
+  }
+}
+
+// Makes the change durable. Every page below `page_count` has to have been written.
+pub fn PageFile.commit(take self, page_count: PageCount, root: [u8]) {
+  require @journal is not none
+
+  settle(@folder, @file, Header { page_count, root: copy root })
+}

@@ -1,0 +1,113 @@
+import system { FakeDisk }
+
+with Fs, Disk, FileInfo, FileControl = FakeDisk.new()
+
+const mesh_path = "model/terrain.mesh"
+
+fn write_pages(edit file: PageFile, numbers: [PageNumber], contents: Str) {
+  pages = numbers.map(number => Page.starting_with(number, contents))
+  var borrowed = List<read Page>()
+  for page in pages { borrowed.push(page) }
+  file.write(borrowed)
+}
+
+// The root, and then the first letter of each page.
+fn contents() -> Text {
+  file = PageFile.open("model", :read_only)
+  var text = "{file.root().utf8_lossy()} "
+  for number in 1..file.page_count() {
+    var page = Page.blank(number)
+    file.read(edit page)
+    text.push_char(Char(page.bytes[0]))
+  }
+
+  text
+}
+
+fn make_old_model() {
+  create("model", "none")
+  var file = PageFile.open("model", :read_write)
+  write_pages(edit file, [1, 2, 3], "a")
+  file.commit(4, "old")
+}
+
+fn start_change() -> PageFile {
+  var file = PageFile.open("model", :read_write)
+  write_pages(edit file, [1, 5], "b")
+  write_pages(edit file, [1, 3, 4], "c")
+  file
+}
+
+test "a committed change is kept" {
+  make_old_model()
+  start_change().commit(6, "new")
+  Disk.restart(0)
+  expect contents() == "new caccb"
+  expect io.list_names("model") == ["terrain.mesh"]
+}
+
+test "a change that isn't committed is undone, to the byte" {
+  make_old_model()
+  before = io.read("model/terrain.mesh")
+  _ = start_change()
+  expect contents() == "old aaa"
+  expect io.read("model/terrain.mesh") == before
+}
+
+test "a power cut in a change, and another in its recovery, leave the old pages or the new" {
+  make_old_model()
+  Disk.garbles_torn_writes = true
+  Disk.shows_freed_blocks = true
+  Disk.power_loss_after = each(0..20)
+  is_committed = {
+    start_change().commit(6, "new")
+    true
+  } catch _ {
+    false
+  }
+
+  seed = each(0..6)
+  Disk.restart(seed)
+
+  Disk.power_loss_after = each(0..8)
+  _ = contents() catch _ { "" }
+  Disk.restart(seed + 1)
+
+  expect contents() == "new caccb" or (contents() == "old aaa" and not is_committed)
+}
+
+test "a lost journal is noticed" {
+  make_old_model()
+  _ = start_change()
+  io.remove("model/terrain.journal")
+  expect contents() fails Damaged { problem: "a change was cut short, and its journal is missing" }
+}
+
+test "a journal that has decayed is noticed, each time" {
+  make_old_model()
+  _ = start_change()
+  Fs.files["model/terrain.journal"][2 * page_size] ^= 1
+  for _ in 0..2 {
+    expect contents() fails Damaged { problem: "only 1 of the journal's 2 pages are readable" }
+  }
+}
+
+test "a page that's damaged, misplaced or cut off is noticed" {
+  make_old_model()
+  first = copy io.read("model/terrain.mesh")[page_size..2 * page_size]
+  match each(0..4) {
+    0 => Fs.files[mesh_path][20] ^= 1
+    1 => Fs.files[mesh_path][page_size + 20] ^= 1
+    2 => Fs.files[mesh_path][2 * page_size..3 * page_size].copy_from(first)
+    else => Fs.files[mesh_path].truncate(3 * page_size)
+  }
+
+  expect contents() fails Damaged { .. }
+}
+
+test "a model is made once, and has to be made before it's opened" {
+  expect contents() fails FolderProblem.no_model
+  make_old_model()
+  expect create("model", "again") fails FolderProblem.has_model
+  expect contents() == "old aaa"
+}
