@@ -1,0 +1,109 @@
+// How triangles are laid out in a page.
+//
+// A page has 64 slots, and then a bitmap of the ones in use. A slot holds a triangle's three edges,
+// counterclockwise. An edge holds the corner that it starts at, and a link to its twin, which is
+// the same edge in the neighboring triangle. Corners are stored in full and not by reference, so a
+// step of a walk needs only one page, and moving a triangle changes only three links.
+import hint
+import ./geometry { Coordinate, Height, Location, Point, max_coordinate, max_height }
+import ./page { Damaged, PageNumber, body_size, page_size }
+
+pub const slots_per_page = 64
+
+const edge_size = 21  // x and y in 6 bytes each, the height in 4, and the link in 5
+const bitmap_at = slots_per_page * 3 * edge_size
+const no_height: u32 = 0xffff_ffff
+
+expect bitmap_at + 8 <= body_size
+
+pub type Slot = Int where 0 <= it < slots_per_page
+pub type Side = Int where 0 <= it < 3
+
+// The address of one edge of one triangle.
+pub data Edge { page: PageNumber, slot: Slot, side: Side }
+
+pub fn Edge.next(self) -> Edge {
+  Edge { ..self, side: if @side == 2 { 0 } else { @side + 1 } }
+}
+
+pub fn Edge.previous(self) -> Edge {
+  Edge { ..self, side: if @side == 0 { 2 } else { @side - 1 } }
+}
+
+fn Edge.offset(self) -> Int { (@slot * 3 + @side) * edge_size }
+
+// None is the corner at infinity. Each edge of the boundary has a ghost triangle on its outer side,
+// with that as its third corner, so every edge has a twin.
+pub type Corner = Point?
+
+pub fn used_slots(page: [u8]) -> u64 {
+  require page.size == page_size
+
+  page.load_le64(bitmap_at)
+}
+
+pub fn set_used_slots(edit page: [u8], used: u64) {
+  require page.size == page_size
+
+  page.store_le64(bitmap_at, used)
+}
+
+// Numbers are stored as their distance from the lowest that's allowed.
+pub inline fn corner_at(page: [u8], edge: Edge) -> Corner {
+  require page.size == page_size
+
+  at = edge.offset()
+  stored_height = page.load_le32(at + 12)
+  if stored_height == no_height { return none }
+  if Coordinate.of(load_48(page, at) - max_coordinate) is some(x)
+      and Coordinate.of(load_48(page, at + 6) - max_coordinate) is some(y)
+      and Height.of(Int(stored_height) - max_height) is some(height) {
+    return Point { at: Location { x, y }, height }
+  }
+
+  fail damaged(edge, "has a corner that's out of range")
+}
+
+pub fn set_corner_at(edit page: [u8], edge: Edge, corner: Corner) {
+  require page.size == page_size
+
+  at = edge.offset()
+  if corner is some(point) {
+    store_48(edit page, at, point.at.x + max_coordinate)
+    store_48(edit page, at + 6, point.at.y + max_coordinate)
+    page.store_le32(at + 12, u32(point.height + max_height))
+  } else {
+    page.store_le32(at + 12, no_height)
+  }
+}
+
+pub inline fn twin_at(page: [u8], edge: Edge) -> Edge {
+  require page.size == page_size
+
+  at = edge.offset()
+  place = Int(page[at + 20])
+  side = Side.of(place % 4) else fail damaged(edge, "has a link to a fourth side")
+  Edge { page: Int(page.load_le32(at + 16)), slot: place / 4, side }
+}
+
+pub fn set_twin_at(edit page: [u8], edge: Edge, twin: Edge) {
+  require page.size == page_size
+
+  at = edge.offset()
+  page.store_le32(at + 16, u32(twin.page))
+  page[at + 20] = u8(twin.slot * 4 + twin.side)
+}
+
+pub fn damaged(edge: Edge, problem: Str) -> Damaged {
+  hint.no_inline()
+  Damaged { problem: "triangle {edge.slot} of page {edge.page} {problem}" }
+}
+
+fn load_48(page: [u8], at: Int) -> Int {
+  Int(page.load_le32(at)) + Int(page.load_le16(at + 4)) * (1 << 32)
+}
+
+fn store_48(edit page: [u8], at: Int, number: Int) {
+  page.store_le32(at, u32(number % (1 << 32)))
+  page.store_le16(at + 4, u16(number / (1 << 32)))
+}
