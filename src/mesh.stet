@@ -1,0 +1,178 @@
+// The triangles of a model, as records that can be read, linked and added.
+import bytes { Bytes }
+import ./geometry { Location, Point }
+import ./page { Damaged, PageNumber }
+import ./page_cache { Capacity, PageCache }
+import ./page_file { Access, PageFile }
+import ./record { Corner, Edge, Slot, damaged }
+
+pub data Summary {
+  points: Size = 0,
+  triangles: Size = 0,        // not counting ghosts, so it's 0 while all the points are on one line
+  only_point: Point? = none,  // one point has no edge to be stored in
+}
+
+Summary is Bytes { is_saved = true }
+
+// A triangle as seen from one of its edges, which runs from `a` to `b`. `ab`, `bc` and `ca` are the
+// twins of its edges.
+pub data Triangle { a: Corner, b: Corner, c: Corner, ab: Edge, bc: Edge, ca: Edge }
+
+pub type Mesh {
+  pages: PageCache,
+  pub summary: Summary,
+  pub recent: Edge? = none,  // where the next walk starts
+}
+
+pub fn create(path: Path) { page_file.create(path, bytes.encode(Summary {})) }
+
+pub fn Mesh.open(path: Path, access: Access, cache_pages: Capacity) -> Mesh {
+  file = PageFile.open(path, access)
+  summary = bytes.try_decode<Summary>(file.root())
+    else fail Damaged { problem: "the summary is unreadable" }
+  Mesh { pages: PageCache.new(file, cache_pages), summary }
+}
+
+pub fn Mesh.commit(take self) { (take @pages).commit(bytes.encode(@summary)) }
+
+// The number of pages, including the header. Triangles are in the rest.
+pub fn Mesh.page_count(self) -> Int { @pages.page_count }
+
+pub fn Mesh.pages_read(self) -> Size { @pages.pages_read }
+
+// Every link is read through this, so one that leads nowhere is caught before it's used.
+inline fn Mesh.view<T: Owned>(edit self, edge: Edge, f: fn([u8]) -> T fails Damaged) -> T {
+  if not 1 <= edge.page < @pages.page_count { fail damaged(edge, "is linked to, but is missing") }
+  @pages.view(edge.page, page => {
+    if not has_slot(record.used_slots(page), edge.slot) {
+      fail damaged(edge, "is linked to, but is missing")
+    }
+
+    f(page)
+  })
+}
+
+pub inline fn Mesh.triangle(edit self, edge: Edge) -> Triangle {
+  @view(edge, page => Triangle {
+    a: record.corner_at(page, edge),
+    b: record.corner_at(page, edge.next()),
+    c: record.corner_at(page, edge.previous()),
+    ab: record.twin_at(page, edge),
+    bc: record.twin_at(page, edge.next()),
+    ca: record.twin_at(page, edge.previous()),
+  })
+}
+
+// The corner that the edge starts at.
+pub fn Mesh.corner(edit self, edge: Edge) -> Corner {
+  @view(edge, page => record.corner_at(page, edge))
+}
+
+pub fn Mesh.twin(edit self, edge: Edge) -> Edge { @view(edge, page => record.twin_at(page, edge)) }
+
+pub fn Mesh.set_corner(edit self, edge: Edge, corner: Corner) {
+  @pages.change(edge.page, (edit page) => record.set_corner_at(edit page, edge, corner))
+}
+
+// Makes two edges each other's twin. This is the only way to write a link.
+pub fn Mesh.join(edit self, first: Edge, second: Edge) {
+  @pages.change(first.page, (edit page) => record.set_twin_at(edit page, first, second))
+  @pages.change(second.page, (edit page) => record.set_twin_at(edit page, second, first))
+}
+
+pub fn Mesh.add_page(edit self) -> PageNumber { @pages.append() }
+
+// Adds a triangle to a page that has room, and returns its edge from `a` to `b`. The caller has to
+// join all three of its edges.
+pub fn Mesh.add_triangle(edit self, number: PageNumber, a: Corner, b: Corner, c: Corner) -> Edge {
+  used = @used_slots(number)
+  slot = Slot.of((~used).trailing_zeros()) else panic("the caller made room")
+  edge = Edge { page: number, slot, side: 0 }
+  @pages.change(number, (edit page) => {
+    record.set_used_slots(edit page, used | (u64(1) << slot))
+    record.set_corner_at(edit page, edge, a)
+    record.set_corner_at(edit page, edge.next(), b)
+    record.set_corner_at(edit page, edge.previous(), c)
+  })
+
+  edge
+}
+
+fn has_slot(used: u64, slot: Slot) -> Bool { ((used >> slot) & 1) == 1 }
+
+fn Mesh.used_slots(edit self, number: PageNumber) -> u64 {
+  @pages.view(number, page => record.used_slots(page))
+}
+
+// The first edge of each triangle in a page.
+pub fn Mesh.triangles_in(edit self, number: PageNumber) -> List<Edge> {
+  used = @used_slots(number)
+  var edges = List<Edge>()
+  for slot in 0..record.slots_per_page {
+    if has_slot(used, slot) { edges.push(Edge { page: number, slot, side: 0 }) }
+  }
+
+  edges
+}
+
+// Makes room for two more triangles in the edge's page, and returns where that edge then is. Any
+// other Edge that the caller holds may be out of date afterward.
+//
+// A full page is cut in two across its longer direction, as a B-tree's is. So each page keeps
+// covering one patch of ground, whatever order the points come in.
+pub fn Mesh.make_room(edit self, edge: Edge) -> Edge {
+  if @used_slots(edge.page).count_ones() + 2 <= record.slots_per_page { return edge }
+
+  leaving = @far_half(edge.page)
+  new_page = @add_page()
+  moved = @move_triangles(leaving, new_page)
+  @recent = none
+  if has_slot(moved, edge.slot) { Edge { ..edge, page: new_page } } else { edge }
+}
+
+fn Mesh.far_half(edit self, number: PageNumber) -> List<Edge> {
+  var placed = @triangles_in(number).map(edge => (edge, middle(@triangle(edge))))
+  width = spread(placed.map(((_, at)) => at.x))
+  depth = spread(placed.map(((_, at)) => at.y))
+  placed.sort_by_int(((_, at)) => if width >= depth { at.x } else { at.y })
+  placed[placed.size / 2..].map(((edge, _)) => edge)
+}
+
+fn spread(numbers: [Int]) -> Int {
+  (numbers.max() else panic("the page is full")) - (numbers.min() else panic("the page is full"))
+}
+
+// The average of the corners, apart from one at infinity.
+fn middle(triangle: Triangle) -> Location {
+  var x = 0, y = 0, count = 0
+  for corner in [triangle.a, triangle.b, triangle.c] {
+    point = corner else continue
+    x += point.at.x
+    y += point.at.y
+    count += 1
+  }
+
+  Location { x: x / count, y: y / count }
+}
+
+// Moves triangles of one page to the same slots of an empty one, and returns a bitmap of the slots.
+fn Mesh.move_triangles(edit self, leaving: [Edge], to: PageNumber) -> u64 {
+  from = leaving[0].page
+  var moved: u64 = 0
+  for edge in leaving { moved |= u64(1) << edge.slot }
+
+  for first in leaving {
+    for edge in [first, first.next(), first.previous()] {
+      new_edge = Edge { ..edge, page: to }
+      twin = @twin(edge)
+      moves_too = twin.page == from and has_slot(moved, twin.slot)
+      @set_corner(new_edge, @corner(edge))
+      @join(new_edge, if moves_too { Edge { ..twin, page: to } } else { twin })
+    }
+  }
+
+  staying = @used_slots(from) & ~moved
+  @pages.change(from, (edit page) => record.set_used_slots(edit page, staying))
+  @pages.change(to, (edit page) => record.set_used_slots(edit page, moved))
+  moved
+}
