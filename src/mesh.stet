@@ -38,6 +38,10 @@ pub fn Mesh.commit(take self) { (take @pages).commit(bytes.encode(@summary)) }
 // The number of pages, including the header. Triangles are in the rest.
 pub fn Mesh.page_count(self) -> Int { @pages.page_count }
 
+// A sound mesh has fewer triangles than this, with its ghosts, so no walk or loop in one is as
+// long.
+pub fn Mesh.step_limit(self) -> Int { 2 * @summary.points }
+
 pub fn Mesh.pages_read(self) -> Size { @pages.pages_read }
 
 // Every link is read through this, so one that leads nowhere is caught before it's used.

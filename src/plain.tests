@@ -1,0 +1,64 @@
+// A slow model of the terrain, written from the spec and NOTES.md. It shares only its data types
+// with the program, and only works for coordinates up to a few thousand.
+import ./geometry { Location, Point }
+
+pub fn point(x: Int, y: Int, height: Int = 0) -> Point { Point { at: Location { x, y }, height } }
+
+// On so small a grid, points often repeat, or share a line or a circle.
+pub type GridIndex = Int where 0 <= it <= 5
+pub data GridPoint { x: GridIndex, y: GridIndex, height: i16 }
+
+pub fn on_grid(points: [GridPoint], spacing: Int = 1) -> List<Point> {
+  points.map(each_point => point(each_point.x * spacing, each_point.y * spacing, each_point.height))
+}
+
+pub fn key(p: Point) -> (Int, Int) { (p.at.x, p.at.y) }
+
+// The last height given for each location, in order of x and then y.
+pub fn distinct_points(survey: [Point]) -> List<Point> {
+  Map.of(survey, p => (key(p), p)).values().sorted_by(p => key(p))
+}
+
+pub fn area(a: Point, b: Point, c: Point) -> Int {
+  a.at.x * (b.at.y - c.at.y) + b.at.x * (c.at.y - a.at.y) + c.at.x * (a.at.y - b.at.y)
+}
+
+// Compares the distances of `a` and `p` from the middle of the circle through a, b and c.
+fn is_in_circle(a: Point, b: Point, c: Point, p: Point) -> Bool {
+  (la, lb, lc) = (lifted(a), lifted(b), lifted(c))
+  scale = 2 * i128(area(a, b, c))
+  middle_x = la * (b.at.y - c.at.y) + lb * (c.at.y - a.at.y) + lc * (a.at.y - b.at.y)
+  middle_y = la * (c.at.x - b.at.x) + lb * (a.at.x - c.at.x) + lc * (b.at.x - a.at.x)
+  distances = [a, p].map(q => {
+    (dx, dy) = (scale * q.at.x - middle_x, scale * q.at.y - middle_y)
+    dx * dx + dy * dy
+  })
+
+  if distances[0] != distances[1] { return distances[1] < distances[0] }
+
+  // The four make a quadrilateral, whose diagonal mustn't touch the last of them.
+  last = [a, b, c, p].max_by(q => key(q))
+  [(a, b), (b, c), (c, a)].any(
+    ((from, to)) => area(from, to, p) < 0 and (last == from or last == to)
+  )
+}
+
+fn lifted(p: Point) -> i128 { i128(p.at.x * p.at.x + p.at.y * p.at.y) }
+
+// Every triangle with an empty circle, counterclockwise from its first corner, in order.
+pub fn triangles(survey: [Point]) -> List<[Point; 3]> {
+  points = distinct_points(survey)
+  var found = List<[Point; 3]>()
+  for index, a in points {
+    for b in points[index + 1..] {
+      for c in points[index + 1..] {
+        if area(a, b, c) <= 0 { continue }
+        if not points.any(p => p != a and p != b and p != c and is_in_circle(a, b, c, p)) {
+          found.push([a, b, c])
+        }
+      }
+    }
+  }
+
+  found
+}
