@@ -1,0 +1,27 @@
+import system { FakeDisk }
+import ./fixtures { mesh_of, scattered }
+import ./plain { GridPoint, key, on_grid, point }
+
+with Fs, Disk, FileInfo, FileControl = FakeDisk.new()
+
+fn expect_each_point_once(survey: [Point]) {
+  var built = mesh_of(survey), points = List<Point>()
+  each_point(edit built, found => points.push(found))
+  expect points.sorted_by(p => key(p)) == plain.distinct_points(survey)
+}
+
+test "each location is listed once, with its latest height" (survey: List<GridPoint>) {
+  expect_each_point_once(on_grid(survey))
+}
+
+test "points on one line are listed" (along: List<i8>, direction: GridPoint) {
+  expect_each_point_once(along.map(n => point(direction.x * n, (direction.y - 2) * n, n)))
+}
+
+test "points in many pages are listed" { expect_each_point_once(scattered(1, 2000, 50)) }
+
+test "each triangle is listed once" (survey: List<GridPoint>) {
+  var built = mesh_of(on_grid(survey)), found = List<[Point; 3]>()
+  each_triangle(edit built, (a, b, c) => found.push([a, b, c]))
+  expect found.sorted_by(t => (key(t[0]), key(t[1]))) == plain.triangles(on_grid(survey))
+}
