@@ -8,8 +8,9 @@ import ./insert { insert }
 import ./mesh { Mesh }
 import ./page { Damaged, page_size }
 import ./page_cache { ModelFull }
-import ./page_file { Access, FolderProblem }
+import ./page_file { FolderProblem }
 import ./scan
+import ./sorter { Sorter }
 import ./survey { Mistake, point_text }
 
 // Keeps a terrain model on disk, as a Delaunay mesh. MODEL is a folder, and lengths are in metres.
@@ -45,22 +46,25 @@ Memory is Shown, FromText {
 
 data BadLine { number: Int, mistake: Mistake }
 
-fn open(model: cli.File, access: Access, memory: Memory) -> Mesh {
-  Mesh.open(model.path(), access, memory.bytes / page_size)
+fn open_to_read(model: cli.File, memory: Memory) -> Mesh {
+  Mesh.open(model.path(), :read_only, memory.bytes / page_size)
 }
 
+// The whole survey is read before the model is locked. So a bad line changes nothing, and a slow
+// input keeps nobody waiting, even if it's piped from a command that's reading the same model.
 fn add(model: cli.File, input: cli.FileOrDash?, memory: Memory) {
-  var terrain = open(model, :read_write, memory), line_number = 0, count = 0
-  before = terrain.summary.points
+  page_file.require_model(model.path())
+  half = memory.bytes / 2
+  var sorter = Sorter.new(model.path(), half), line_number = 0
   io.reader_or_stdin(input?.path()).each_line(line => {
     line_number += 1
     parsed = survey.parse_line(line) catch mistake { fail BadLine { number: line_number, mistake } }
-    if parsed is some(point) {
-      insert(edit terrain, point)
-      count += 1
-    }
+    if parsed is some(point) { sorter.add(point) }
   })
 
+  var terrain = Mesh.open(model.path(), :read_write, half / page_size)
+  (count, before) = (sorter.count, terrain.summary.points)
+  sorter.drain(point => insert(edit terrain, point))
   added = terrain.summary.points - before
   terrain.commit()
   Console.print("{added} added, {count - added} updated")
@@ -72,25 +76,25 @@ fn run(options: Options) {
     :create(model) => mesh.create(model.path())
     :add(model, input) => add(model, input, memory)
     :points(model) => {
-      var terrain = open(model, :read_only, memory)
+      var terrain = open_to_read(model, memory)
       io.with_stdout(
         print => scan.each_point(edit terrain, point => print("{point_text(point)}\n"))
       )
     }
     :triangles(model) => {
-      var terrain = open(model, :read_only, memory)
+      var terrain = open_to_read(model, memory)
       io.with_stdout(print => scan.each_triangle(edit terrain, (a, b, c) => {
         print("{point_text(a)}  {point_text(b)}  {point_text(c)}\n")
       }))
     }
     :info(model) => {
-      terrain = open(model, :read_only, memory)
+      terrain = open_to_read(model, memory)
       Console.print("points {terrain.summary.points}")
       Console.print("triangles {terrain.summary.triangles}")
       Console.print("pages {terrain.page_count()}")
     }
     :check(model) => {
-      var terrain = open(model, :read_only, memory)
+      var terrain = open_to_read(model, memory)
       locality = audit(edit terrain)
       Console.print(
         "sound: {locality.links_within_page} of {locality.links} links stay in their page"

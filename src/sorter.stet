@@ -1,0 +1,125 @@
+// Puts any number of points in order of rank, within a fixed amount of memory. What doesn't fit
+// goes to an unnamed file as sorted runs, which are then merged. Equal ranks keep the order they
+// came in.
+import file_changes
+import io
+import ./geometry { Location, Point }
+import ./order { Rank, rank }
+
+// What a point costs while it's being sorted, with the sort's own scratch space.
+const sorting_size = 128
+const stored_size = 20
+const write_size = 4096 * stored_size
+
+data Ranked { rank: Rank, point: Point }
+
+pub type Sorter {
+  folder: Path,
+  run_length: Int,
+  pending: List<Ranked> = [],
+  file: io.File? = none,
+  pub readonly count: Size = 0,
+} where run_length >= 1
+
+// `folder` is where the file is made, if one is needed.
+pub fn Sorter.new(folder: Path, memory_bytes: Int) -> Sorter {
+  require memory_bytes >= sorting_size
+
+  Sorter { folder, run_length: memory_bytes / sorting_size }
+}
+
+pub fn Sorter.add(edit self, point: Point) {
+  if @pending.size == @run_length { @spill() }
+  @pending.push(Ranked { rank: rank(point.at), point })
+  @count += 1
+}
+
+fn Sorter.sort_pending(edit self) {
+  @pending.sort_by_int(entry => entry.rank.1)
+  @pending.sort_by_int(entry => entry.rank.0)
+}
+
+fn Sorter.spill(edit self) {
+  if @file is none { @file = file_changes.create_unnamed(@folder) }
+  @sort_pending()
+  file = @file else panic("it was just made")
+  var at = (@count - @pending.size) * stored_size, buffer = List<u8>()
+  for chunk in @pending.chunks(write_size / stored_size) {
+    buffer.clear()
+    for entry in chunk { encode(entry.point, edit buffer) }
+    file.write_at(at, buffer)
+    at += buffer.size
+  }
+
+  @pending.clear()
+}
+
+pub fn Sorter.drain<E>(take self, visit: fn(Point) fails E | io.Error) {
+  if @file is none {
+    @sort_pending()
+    for entry in @pending { visit(entry.point) }
+    return
+  }
+
+  @spill()
+  @pending = []
+  merge(@file else panic("a run was spilled"), @count, @run_length, visit)
+}
+
+// The part of a run that's still to be merged: first `buffer` from `used` on, and then the file
+// from `at` to `end`.
+data Run { at: Int, end: Int, buffer: List<u8> = [], used: Int = 0 }
+
+data Candidate { rank: Rank, run: Int, point: Point }
+
+fn comes_first(a: Candidate, b: Candidate) -> Bool { (a.rank, a.run) < (b.rank, b.run) }
+
+fn merge<E>(file: io.File, count: Size, run_length: Int, visit: fn(Point) fails E | io.Error) {
+  var runs = List.filled_by(count.ceil_div(run_length), index => Run {
+    at: index * run_length * stored_size,
+    end: min((index + 1) * run_length, count) * stored_size,
+  })
+
+  // Together the buffers hold about as many points as one run.
+  read_size = run_length.ceil_div(runs.size) * stored_size
+  var heads = Heap<Candidate>()
+  for index in 0..runs.size {
+    point = runs[index].next(file, read_size) else panic("no run is empty")
+    heads.push(Candidate { rank: rank(point.at), run: index, point }, comes_first)
+  }
+
+  while heads.peek() is some(head) {
+    visit(head.point)
+    run = head.run
+    if runs[run].next(file, read_size) is some(point) {
+      heads.replace_first(Candidate { rank: rank(point.at), run, point }, comes_first)
+    } else {
+      heads.pop(comes_first)
+    }
+  }
+}
+
+fn Run.next(edit self, file: io.File, read_size: Int) -> Point? {
+  if @used == @buffer.size {
+    if @at == @end { return none }
+    @buffer = file.read_exact(@at, min(read_size, @end - @at)) else fail file.error(:changed)
+    @at += @buffer.size
+    @used = 0
+  }
+
+  @used += stored_size
+  decode(@buffer[@used - stored_size..@used])
+}
+
+fn encode(point: Point, edit out: List<u8>) {
+  out.put_le64(u64.wrap(point.at.x))
+  out.put_le64(u64.wrap(point.at.y))
+  out.put_le32(u32.wrap(point.height))
+}
+
+fn decode(stored: [u8]) -> Point {
+  Point {
+    at: Location { x: Int.wrap(stored.load_le64(0)), y: Int.wrap(stored.load_le64(8)) },
+    height: i32.wrap(stored.load_le32(16)),
+  }
+}

@@ -1,0 +1,35 @@
+import system { FakeDisk }
+import ./fixtures { scattered }
+import ./plain { GridPoint, on_grid }
+
+with Fs, Disk, FileInfo, FileControl = FakeDisk.new()
+
+type RunLength = Int where 1 <= it <= 12
+
+fn expect_sorted(survey: [Point], run_length: Int) {
+  io.make_folders("scratch")
+  var sorter = Sorter.new("scratch", run_length * sorting_size), drained = List<Point>()
+  for point in survey { sorter.add(point) }
+  expect sorter.count == survey.size
+  sorter.drain(point => drained.push(point))
+  expect drained == survey.sorted_by(point => rank(point.at))
+  expect io.list_names("scratch").is_empty()
+}
+
+test "points come out by rank, however many runs there are" (
+  survey: List<Point>,
+  run_length: RunLength,
+) {
+  expect_sorted(survey, run_length)
+}
+
+test "repeats of a location stay in the order they came" (
+  survey: List<GridPoint>,
+  run_length: RunLength,
+) {
+  expect_sorted(on_grid(survey), run_length)
+}
+
+test "runs that are longer than a write are merged" {
+  expect_sorted(scattered(1, 12_000, 100), 5000)
+}
