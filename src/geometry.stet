@@ -98,11 +98,41 @@ fn sign_of_sum(a: Wide, b: Wide, c: Wide) -> Int {
   Int(if high != 0 { high.sign() } else { (low % digit_base).sign() })
 }
 
+// The vector between two locations that are within about 1,000 km, as nearly all neighbors are.
+data ShortVector { x: ShortSpan, y: ShortSpan }
+
+type ShortSpan = Int where -(1 << 30) < it < 1 << 30
+type ShortProduct = Int where -(1 << 61) <= it <= 1 << 61
+type ShortTerm = i128 where -(i128(1) << 122) <= it <= i128(1) << 122
+
+inline fn short_vector(from: Location, to: Location) -> ShortVector? {
+  ShortVector { x: try ShortSpan.of(to.x - from.x), y: try ShortSpan.of(to.y - from.y) }
+}
+
+fn add_short_products(a: ShortSpan, b: ShortSpan, c: ShortSpan, d: ShortSpan) -> ShortProduct {
+  claim never panics
+  claim result == a * b + c * d
+
+  a * b + c * d
+}
+
+// One of the determinant's three terms.
+fn short_term(a: ShortVector, b: ShortVector, c: ShortVector) -> ShortTerm {
+  claim never panics
+  claim result == (a.x * a.x + a.y * a.y) * (b.x * c.y - c.x * b.y)
+
+  i128(add_short_products(a.x, a.x, a.y, a.y)) * add_short_products(b.x, c.y, -c.x, b.y)
+}
+
 // Returns the sign of `circle_determinant`.
 fn circle_side(a: Location, b: Location, c: Location, d: Location) -> Int {
   claim never panics
   claim (result > 0) == (circle_determinant(a, b, c, d) > 0)
   claim (result < 0) == (circle_determinant(a, b, c, d) < 0)
+
+  if (short_vector(d, a), short_vector(d, b), short_vector(d, c)) is (some(u), some(v), some(w)) {
+    return Int((short_term(u, v, w) + short_term(v, w, u) + short_term(w, u, v)).sign())
+  }
 
   sign_of_sum(
     multiply(squared_distance(a, d), turn(d, b, c)),

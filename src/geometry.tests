@@ -8,10 +8,11 @@ test "a turn is exact across the whole range" {
   expect turn(at(-far, -far), at(far, -far), at(far, far)) == 4 * i128(far) * far
 }
 
-test "one millimetre decides a flip, even on the largest circle" {
-  (west, east, north) = (at(1 - far, 0), at(far - 1, 0), at(0, far - 1))
-  expect should_flip(west, east, north, at(0, 2 - far))
-  expect not should_flip(west, east, north, at(0, -far))
+test "one millimetre decides a flip, on circles of every size" {
+  radius = each(5, (1 << 29) - 1, 1 << 29, 1 << 30, far - 1)
+  (west, east, north) = (at(-radius, 0), at(radius, 0), at(0, radius))
+  expect should_flip(west, east, north, at(0, 1 - radius))
+  expect not should_flip(west, east, north, at(0, -1 - radius))
 }
 
 test "a square's diagonal avoids its last corner" {

@@ -4,6 +4,8 @@ import io
 import ./page { Damaged, Page, PageNumber, max_pages }
 import ./page_file { PageCount, PageFile }
 
+const hint_count = 1024
+
 pub type Capacity = Int where it >= 1
 
 // The model has as many pages as a link can name.
@@ -17,7 +19,8 @@ pub type PageCache {
   pub readonly page_count: PageCount,
   frames: List<Frame> = [],
   frame_of: Map<PageNumber, Size> = Map(),
-  latest: (PageNumber, Size)? = none,  // the last lookup, which the next one usually repeats
+  // Where some recent pages were found, by the low bits of their numbers. It saves most lookups.
+  hints: [Size; hint_count] = [0; hint_count],
   hand: Size = 0,
   pub readonly pages_read: Size = 0,
 }
@@ -58,17 +61,20 @@ pub fn PageCache.commit(take self, root: [u8]) {
 }
 
 inline fn PageCache.find(edit self, number: PageNumber) -> Size {
-  if @latest is some((latest, frame)) and latest == number { frame } else { @look_up(number) }
+  var index = @hints[number % hint_count]
+  if @frames.get(index)?.page.number != number {
+    index = @look_up(number)
+    @hints[number % hint_count] = index
+  }
+
+  @frames[index].was_used = true
+  index
 }
 
 fn PageCache.look_up(edit self, number: PageNumber) -> Size {
   require 1 <= number < @page_count
 
-  if @frame_of.get(number) is some(frame) {
-    @frames[frame].was_used = true
-    @latest = (number, frame)
-    return frame
-  }
+  if @frame_of.get(number) is some(index) { return index }
 
   var page = Page.blank(number)
   @file.read(edit page)
@@ -89,7 +95,6 @@ fn PageCache.admit(edit self, take frame: Frame) -> Size {
   }
 
   @frame_of[number] = index
-  @latest = (number, index)
   index
 }
 
