@@ -4,6 +4,7 @@ import io
 import settings
 import system
 import ./audit { audit }
+import ./geometry { Coordinate, Location }
 import ./insert { insert }
 import ./mesh { Mesh }
 import ./page { Damaged, page_size }
@@ -11,7 +12,8 @@ import ./page_cache { ModelFull }
 import ./page_file { FolderProblem }
 import ./scan
 import ./sorter { Sorter }
-import ./survey { Mistake, point_text }
+import ./surface { height_at }
+import ./survey { Metres, Mistake, metres, point_text }
 
 // Keeps a terrain model on disk, as a Delaunay mesh. MODEL is a folder, and lengths are in metres.
 data Options {
@@ -22,12 +24,30 @@ data Options {
 Options is cli.Cli { memory as "--memory SIZE", command as "COMMAND" }
 
 type Command =
-  | create(model: cli.File)                        // make an empty model
-  | add(model: cli.File, survey: cli.FileOrDash?)  // add lines of "x y height", all or none
-  | points(model: cli.File)                        // print every point
-  | triangles(model: cli.File)                     // print the corners of every triangle
-  | info(model: cli.File)                          // count the points, triangles and pages
-  | check(model: cli.File)                         // read every page, and check every rule
+  | create(model: cli.File)                            // make an empty model
+  | add(model: cli.File, survey: cli.FileOrDash?)      // add lines of "x y height", all or none
+  | height(model: cli.File, x: Ordinate, y: Ordinate)  // print the height at a location
+  | points(model: cli.File)                            // print every point
+  | triangles(model: cli.File)                         // print the corners of every triangle
+  | info(model: cli.File)                              // count the points, triangles and pages
+  | check(model: cli.File)                             // read every page, and check every rule
+
+// An x or a y on the command line.
+data Ordinate { millimetres: Coordinate }
+
+Ordinate is Shown, FromText {
+  misfit = "must be metres, to the millimetre, and within 1,000,000,000 of zero"
+
+  fn text(self) -> Text { "{metres(@millimetres)}" }
+
+  fn read(text: Str) -> Ordinate? {
+    Ordinate { millimetres: try Coordinate.of((try Metres.read(text)).units) }
+  }
+}
+
+fn location(x: Ordinate, y: Ordinate) -> Location {
+  Location { x: x.millimetres, y: y.millimetres }
+}
 
 const least_memory = 2 * page_size
 
@@ -44,6 +64,7 @@ Memory is Shown, FromText {
   }
 }
 
+data Outside {}
 data BadLine { number: Int, mistake: Mistake }
 
 fn open_to_read(model: cli.File, memory: Memory) -> Mesh {
@@ -75,6 +96,11 @@ fn run(options: Options) {
   match options.command {
     :create(model) => mesh.create(model.path())
     :add(model, input) => add(model, input, memory)
+    :height(model, x, y) => {
+      var terrain = open_to_read(model, memory)
+      height = height_at(edit terrain, location(x, y)) else fail Outside {}
+      Console.print("{metres(height)}")
+    }
     :points(model) => {
       var terrain = open_to_read(model, memory)
       io.with_stdout(
@@ -107,6 +133,7 @@ fn main() -> u8 {
   options = cli.read<Options>("terrain") catch e { return cli.report(e) }
   run(options) catch e {
     return match e {
+      Outside(_) => io.report(1, "terrain: that's outside the surveyed area")
       BadLine(bad) => io.report(2, "terrain: line {bad.number}: {bad.mistake.message}")
       FolderProblem(:no_model) =>
         io.report(2, "terrain: that folder has no model, so create one first")

@@ -52,6 +52,17 @@ test "a repeated location takes the last height, and adds no point" with scenari
   })
 }
 
+test "heights are reported inside the surveyed area" with scenarios {
+  with_model(pyramid + "-4 5 -2\n", () => {
+    expect output("height m 5 5") == "20.000\n"
+    expect output("height m 5 1.001") == "12.002\n"
+    expect output("height m -4 5") == "-2.000\n"
+    expect run_command("height m 10.001 5") == refusal(1, "that's outside the surveyed area")
+    expect run_command("height m 1e10 5").exit_code == 2
+    expect run_command("height m 5 0.0001").exit_code == 2
+  })
+}
+
 test "a survey with a bad line adds nothing" with scenarios {
   with_model(pyramid, () => {
     before = output("triangles m")
@@ -76,7 +87,7 @@ test "a damaged page is reported, and isn't built on" with scenarios {
     var stored = read_file_bytes("m/terrain.mesh") else panic("the model was made")
     stored[page_size + 12] ^= 1
     write_file("m/terrain.mesh", stored)
-    for command in ["add m", "check m", "points m", "triangles m"] {
+    for command in ["add m", "check m", "height m 1 1", "points m", "triangles m"] {
       expect run_command(command, input: "1 1 1\n")
         == refusal(4, "the model is damaged: page 1 is unreadable")
     }

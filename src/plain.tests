@@ -62,3 +62,37 @@ pub fn triangles(survey: [Point]) -> List<[Point; 3]> {
 
   found
 }
+
+fn rounded(sum: Int, total: Int) -> Int { sum.mul_div(1, total, :half_even) else panic("it fits") }
+
+// The edges of the triangles, or if there are none, the links along the line of points.
+pub fn edges(survey: [Point]) -> List<(Point, Point)> {
+  found = triangles(survey).flat_map(t => [(t[0], t[1]), (t[1], t[2]), (t[2], t[0])])
+  if not found.is_empty() { return found }
+  points = distinct_points(survey)
+  List.filled_by(max(points.size - 1, 0), i => (points[i], points[i + 1]))
+}
+
+fn dot(from: Point, a: Point, b: Point) -> Int {
+  (a.at.x - from.at.x) * (b.at.x - from.at.x) + (a.at.y - from.at.y) * (b.at.y - from.at.y)
+}
+
+pub fn height(survey: [Point], at: Location) -> Int? {
+  p = point(at.x, at.y)
+  if survey.last_where(surveyed => surveyed.at == at) is some(same) { return same.height }
+  for t in triangles(survey) {
+    weights = [area(t[1], t[2], p), area(t[2], t[0], p), area(t[0], t[1], p)]
+    if weights.all(weight => weight >= 0) {
+      sum = weights[0] * t[0].height + weights[1] * t[1].height + weights[2] * t[2].height
+      return rounded(sum, weights.sum())
+    }
+  }
+
+  for (a, b) in edges(survey) {
+    if area(a, b, p) == 0 and dot(p, a, b) < 0 {
+      return rounded(a.height * dot(b, a, p) + b.height * dot(a, b, p), dot(a, b, b))
+    }
+  }
+
+  none
+}

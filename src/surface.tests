@@ -1,0 +1,33 @@
+import system { FakeDisk }
+import ./fixtures { mesh_of, scattered }
+import ./plain { GridPoint, on_grid, point }
+
+with Fs, Disk, FileInfo, FileControl = FakeDisk.new()
+
+// This reaches a little beyond a grid whose spacing is 3.
+type Near = Int where -2 <= it <= 17
+
+test "heights match the plain model's" (survey: List<GridPoint>, targets: List<(Near, Near)>) {
+  points = on_grid(survey, 3)
+  var built = mesh_of(points)
+  for (x, y) in targets.first_items(12) {
+    at = Location { x, y }
+    expect height_at(edit built, at) == plain.height(points, at)
+  }
+}
+
+test "points on one line have heights between them, and nowhere else" {
+  var built = mesh_of([point(0, 0, 0), point(8, 4, 100), point(4, 2, 10)])
+  expect height_at(edit built, point(6, 3).at) == 55
+  expect height_at(edit built, point(6, 2).at) is none
+  expect height_at(edit built, point(10, 5).at) is none
+}
+
+test "a survey of a plane gives that plane everywhere" {
+  corners = [point(0, 0), point(999, 0), point(0, 999), point(999, 999)]
+  plane = (scattered(1, 1000, 1000) + corners).map(p => point(p.at.x, p.at.y, 3 * p.at.x - p.at.y))
+  var built = mesh_of(plane, 4)
+  for target in scattered(2, 300, 1000) {
+    expect height_at(edit built, target.at) == 3 * target.at.x - target.at.y
+  }
+}
