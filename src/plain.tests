@@ -96,3 +96,30 @@ pub fn height(survey: [Point], at: Location) -> Int? {
 
   none
 }
+
+// Tries the line against every point and edge, and sorts what it meets by how far along that is.
+pub fn section(survey: [Point], from: Location, to: Location) -> List<Point> {
+  (start, end) = (point(from.x, from.y), point(to.x, to.y))
+  var met = List<(F64, Point)>()
+  if height(survey, from) is some(h) { met.push((0.0, point(from.x, from.y, h))) }
+  if from != to and height(survey, to) is some(h) { met.push((1.0, point(to.x, to.y, h))) }
+  for p in distinct_points(survey) {
+    if area(start, end, p) == 0 and dot(p, start, end) < 0 {
+      met.push((F64(dot(start, p, end)) / F64(dot(start, end, end)), p))
+    }
+  }
+
+  for (a, b) in edges(survey) {
+    (off_a, off_b) = (area(start, end, a), area(start, end, b))
+    (off_start, off_end) = (area(a, b, start), area(a, b, end))
+    if off_a * off_b >= 0 or off_start * off_end >= 0 { continue }
+    values = [(a.at.x, b.at.x), (a.at.y, b.at.y), (a.height, b.height)].map(((at_a, at_b)) => {
+      rounded(at_a * off_b.abs() + at_b * off_a.abs(), off_a.abs() + off_b.abs())
+    })
+
+    share = F64(off_start.abs()) / F64(off_start.abs() + off_end.abs())
+    met.push_unique((share, point(values[0], values[1], values[2])))
+  }
+
+  met.sorted_by(((share, _)) => share).map(((_, p)) => p)
+}
