@@ -10,7 +10,9 @@ import ./mesh { Mesh }
 import ./page { Damaged, page_size }
 import ./page_cache { ModelFull }
 import ./page_file { FolderProblem }
+import ./profile { Profile }
 import ./scan
+import ./section { Line }
 import ./sorter { Sorter }
 import ./surface { height_at }
 import ./survey { Metres, Mistake, metres, point_text }
@@ -27,10 +29,20 @@ type Command =
   | create(model: cli.File)                            // make an empty model
   | add(model: cli.File, survey: cli.FileOrDash?)      // add lines of "x y height", all or none
   | height(model: cli.File, x: Ordinate, y: Ordinate)  // print the height at a location
-  | points(model: cli.File)                            // print every point
-  | triangles(model: cli.File)                         // print the corners of every triangle
-  | info(model: cli.File)                              // count the points, triangles and pages
-  | check(model: cli.File)                             // read every page, and check every rule
+  // print "distance x y height" wherever the line meets an edge, and at its ends
+  | section(model: cli.File, x1: Ordinate, y1: Ordinate, x2: Ordinate, y2: Ordinate, Spacing)
+  | points(model: cli.File)     // print every point
+  | triangles(model: cli.File)  // print the corners of every triangle
+  | info(model: cli.File)       // count the points, triangles and pages
+  | check(model: cli.File)      // read every page, and check every rule
+
+data Spacing {
+  step: StepMetres?,  // print a row at each multiple of this distance instead
+}
+
+Spacing is cli.Cli { step as "--step METRES" }
+
+type StepMetres = Metres where it > 0, "must be more than zero"
 
 // An x or a y on the command line.
 data Ordinate { millimetres: Coordinate }
@@ -91,6 +103,15 @@ fn add(model: cli.File, input: cli.FileOrDash?, memory: Memory) {
   Console.print("{added} added, {count - added} updated")
 }
 
+fn print_section(edit terrain: Mesh, line: Line, step: StepMetres?) {
+  var profile = Profile.new(line, step.map(length => length.units))
+  io.with_stdout(print => section.each_break(edit terrain, line, point => {
+    profile.add(point, row => print("{metres(row.distance)} {point_text(row.point)}\n"))
+  }))
+
+  if profile.latest is none { fail Outside {} }
+}
+
 fn run(options: Options) {
   memory = options.memory
   match options.command {
@@ -100,6 +121,14 @@ fn run(options: Options) {
       var terrain = open_to_read(model, memory)
       height = height_at(edit terrain, location(x, y)) else fail Outside {}
       Console.print("{metres(height)}")
+    }
+    :section(model, x1, y1, x2, y2, spacing) => {
+      var terrain = open_to_read(model, memory)
+      print_section(
+        edit terrain,
+        Line { from: location(x1, y1), to: location(x2, y2) },
+        spacing.step,
+      )
     }
     :points(model) => {
       var terrain = open_to_read(model, memory)

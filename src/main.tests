@@ -63,6 +63,23 @@ test "heights are reported inside the surveyed area" with scenarios {
   })
 }
 
+test "a section has a row at each break, or at each step" with scenarios {
+  with_model(pyramid, () => {
+    expect output("section m -2 2 9 2").lines() == [
+      "2.000 0.000 2.000 10.000",
+      "4.000 2.000 2.000 14.000",
+      "10.000 8.000 2.000 14.000",
+      "11.000 9.000 2.000 12.000",
+    ]
+
+    expect output("section m 5 0 5 20 --step 4").lines()
+      == ["0.000 5.000 0.000 10.000", "4.000 5.000 4.000 18.000", "8.000 5.000 8.000 14.000"]
+    expect output("section m 5 5 5 5 --step 1") == "0.000 5.000 5.000 20.000\n"
+    expect run_command("section m 11 0 11 9") == refusal(1, "that's outside the surveyed area")
+    expect run_command("section m 0 0 1 1 --step 0").exit_code == 2
+  })
+}
+
 test "a survey with a bad line adds nothing" with scenarios {
   with_model(pyramid, () => {
     before = output("triangles m")
@@ -87,7 +104,9 @@ test "a damaged page is reported, and isn't built on" with scenarios {
     var stored = read_file_bytes("m/terrain.mesh") else panic("the model was made")
     stored[page_size + 12] ^= 1
     write_file("m/terrain.mesh", stored)
-    for command in ["add m", "check m", "height m 1 1", "points m", "triangles m"] {
+    for command in [
+      "add m", "check m", "height m 1 1", "section m 0 0 1 1", "points m", "triangles m",
+    ] {
       expect run_command(command, input: "1 1 1\n")
         == refusal(4, "the model is damaged: page 1 is unreadable")
     }
