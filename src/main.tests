@@ -1,5 +1,8 @@
 // These tests run the real main on a simulated machine.
-import server/scenarios { CommandResult, read_file_bytes, run_command, write_file }
+import server/scenarios {
+  CommandResult, check_all_or_nothing, check_concurrent, read_file_bytes, run_command, write_file,
+}
+import ./fixtures { scattered }
 
 const pyramid = "0 0 10\n10 0 10\n10 10 10\n0 10 10\n5 5 20\n"
 
@@ -112,5 +115,62 @@ test "a damaged page is reported, and isn't built on" with scenarios {
     }
 
     expect read_file_bytes("m/terrain.mesh") == stored
+  })
+}
+
+fn survey_text(seed: Int, count: Size) -> Text {
+  scattered(seed, count, 100).map(point => "{point_text(point)}\n").join("")
+}
+
+const readings: List<Text> = ["triangles m", "points m", "info m", "check m"]
+
+test "whatever fails, a model is created whole or not at all" with scenarios {
+  scenarios.run(main, autostart: false, () => check_all_or_nothing("create m", reads: ["info m"]))
+}
+
+test "whatever fails, a survey is added whole or not at all" with scenarios {
+  with_model(pyramid, () => {
+    check_all_or_nothing("add m", input: "5 5 21\n2 3 4\n-1 -1 0\n", reads: readings)
+  })
+}
+
+// With 16K, the survey is sorted on disk, and pages are overwritten long before the commit.
+test "whatever fails, a survey that's larger than memory is added whole or not at all"
+    with scenarios {
+  set_time_limit(300s)
+  with_model(survey_text(1, 60), () => {
+    check_all_or_nothing("--memory 16K add m", input: survey_text(2, 66), reads: readings)
+  })
+}
+
+table Concurrent | arguments: Str {
+  add_east       | "add m east"
+  add_west       | "--memory 8K add m west"
+  read           | "triangles m"
+  create         | "create m"
+}
+
+test "two commands at once act as if one ran after the other" (
+  first: Concurrent,
+  second: Concurrent,
+) with scenarios {
+  with_model(pyramid, () => {
+    write_file("east", "12 5 1\n5 5 30\n")
+    write_file("west", "-2 5 1\n5 5 40\n")
+    check_concurrent(first.arguments, second.arguments, reads: ["triangles m", "check m"])
+  })
+}
+
+test "two commands at once can both find a change that was cut short" (second: Concurrent)
+    with scenarios {
+  with_model(pyramid, () => {
+    write_file("east", "12 5 1\n")
+    write_file("west", "-2 5 1\n")
+    simulate(replay: "crash(Disk.write_at, 4)", () => {
+      _ = run_command("add m", input: "4 4 4\n")
+    })
+
+    expect read_file_bytes("m/terrain.journal") is not none
+    check_concurrent("points m", second.arguments, reads: ["triangles m", "check m"])
   })
 }
