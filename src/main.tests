@@ -150,10 +150,8 @@ table Concurrent | arguments: Str {
   create         | "create m"
 }
 
-test "two commands at once act as if one ran after the other" (
-  first: Concurrent,
-  second: Concurrent,
-) with scenarios {
+test "two commands at once act as if one ran after the other" with scenarios {
+  (first, second) = (each(Concurrent.all), each(Concurrent.all))
   with_model(pyramid, () => {
     write_file("east", "12 5 1\n5 5 30\n")
     write_file("west", "-2 5 1\n5 5 40\n")
