@@ -1,0 +1,45 @@
+#!/bin/sh
+# Runs each command of the built program, $PROGRAM, on a model that's 20 times its memory. The survey
+# is a shuffled grid, where every cell is a tie, of a sloping plane, where every height is known.
+set -eu
+
+terrain() { "$PROGRAM" --memory 8M "$@"; }
+
+expect() {
+  [ "$1" = "$2" ] || { echo "expected '$2', but got '$1'"; exit 1; }
+}
+
+awk 'BEGIN {
+  for (i = 0; i < 1000000; i++) {
+    cell = i * 618031 % 1000000
+    x = cell % 1000
+    y = int(cell / 1000)
+    printf "%d %d %.2f\n", 500000 + x, 5400000 + y, 100 + x / 10 - y / 20
+  }
+}' > grid
+
+terrain create model
+expect "$(terrain add model grid)" "1000000 added, 0 updated"
+expect "$(terrain info model | head -n 2 | tr '\n' ' ')" "points 1000000 triangles 1996002 "
+expect "$(terrain triangles model | wc -l | tr -d ' ')" 1996002
+expect "$(terrain height model 500123.4 5400567.8)" 83.950
+
+# The diagonal meets 1,000 points, and crosses a cell's diagonal between each two.
+terrain section model 499990 5399990 501010 5401010 > section
+expect "$(wc -l < section | tr -d ' ')" 1999
+expect "$(tail -n 1 section)" "1426.941 500999.000 5400999.000 149.950"
+expect "$(terrain section model 500000 5400000 500600 5400800 --step 500 | tail -n 1)" \
+  "1000.000 500600.000 5400800.000 120.000"
+
+# A model's own points can be piped back into it.
+expect "$(terrain points model | terrain add model)" "0 added, 1000000 updated"
+
+# At least two links in three stay in their page.
+terrain check model > verdict
+awk '$1 == "sound:" && 3 * $2 >= 2 * $4 { good = 1 } END { exit !good }' verdict
+
+# Inserted in spatial order, two long transects would take billions of flips.
+awk 'BEGIN { for (i = 0; i < 200000; i++) print i % 100000, int(i / 100000) * 100000, 1 }' > transects
+terrain create banks
+expect "$(terrain add banks transects)" "200000 added, 0 updated"
+terrain check banks
