@@ -159,8 +159,8 @@ test "two commands at once act as if one ran after the other" with scenarios {
   })
 }
 
-test "two commands at once can both find a change that was cut short" (second: Concurrent)
-    with scenarios {
+test "two commands at once can both find a change that was cut short" with scenarios {
+  second = each(Concurrent.all)
   with_model(pyramid, () => {
     write_file("east", "12 5 1\n")
     write_file("west", "-2 5 1\n")
