@@ -1,5 +1,5 @@
 // The undo journal. It holds pages as they were before the change that's in progress, so that the
-// change may overwrite them in place. Removing the journal is what commits the change.
+// change may overwrite them in place.
 //
 // Its first page is a Head, and each page after that is a copy of one from the mesh file.
 import bitset { BitSet }
@@ -59,25 +59,22 @@ pub fn Journal.save<E>(
   @count += unsaved.size
 }
 
-// Passes each copy to `restore`, and returns the header that the journal began with. A copy that's
-// cut short or torn ends the journal, since its page can't have been overwritten yet. But the first
-// `durable_count` are known to have been synced, so it's damage if one of them is bad.
-pub fn undo(folder: io.Folder, durable_count: Size, restore: fn(Page) fails io.Error) -> List<u8> {
-  file = folder.open_to_write(journal_name, create: false)
+// Passes the first `count` copies to `restore`, and returns the header that the journal began with.
+// If the count isn't known, it goes on up to a copy that's cut short or torn, since that one's page
+// can't have been overwritten yet.
+pub fn undo(folder: io.Folder, count: Size?, restore: fn(Page) fails io.Error) -> List<u8> {
+  file = folder.open(journal_name)
   head = read_head(file) else fail Damaged { problem: "the journal's first page is unreadable" }
 
-  // A page mustn't be written over from a copy that another power cut could still take away.
-  file.sync()
-
-  var count = 0
-  while file.read_exact((1 + count) * page_size, page_size) is some(stored) {
+  var done: Size = 0
+  while done != count and file.read_exact((1 + done) * page_size, page_size) is some(stored) {
     number = sealed_number(stored, head.salt) else break
     restore(Page { number, bytes: stored })
-    count += 1
+    done += 1
   }
 
-  if count < durable_count {
-    fail Damaged { problem: "only {count} of the journal's {durable_count} pages are readable" }
+  if count is some(needed) and done < needed {
+    fail Damaged { problem: "only {done} of the journal's {needed} pages are readable" }
   }
 
   head.header

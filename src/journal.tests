@@ -15,9 +15,9 @@ fn journal_of(groups: [List<PageNumber>]) -> io.Folder {
   folder
 }
 
-fn restored(folder: io.Folder, durable_count: Size) -> List<(Int, u8)> {
+fn restored(folder: io.Folder, count: Size?) -> List<(Int, u8)> {
   var pages = List<(Int, u8)>()
-  header = undo(folder, durable_count, page => pages.push((page.number, page.bytes[0])))
+  header = undo(folder, count, page => pages.push((page.number, page.bytes[0])))
   expect header == "header".bytes
   pages
 }
@@ -31,9 +31,14 @@ test "more pages than the buffer holds are all kept" {
   expect restored(journal_of([numbers]), 130).map(page => page.0) == numbers.map(n => Int(n))
 }
 
+test "copies beyond the count are left alone" {
+  expect restored(journal_of([[4], [2]]), 1) == [(4, 0)]
+}
+
 test "a bad copy ends the journal, and is damage if it was durable" {
   folder = journal_of([[1, 2, 3]])
   Fs.files[path][2 * page_size] ^= 1
+  expect restored(folder, none) == [(1, 0)]
   expect restored(folder, 1) == [(1, 0)]
   expect restored(folder, 2) fails Damaged { .. }
 }
@@ -44,5 +49,5 @@ test "the blocks of an earlier journal aren't restored" {
   io.remove("model/terrain.journal")
   folder = journal_of([])
   Fs.files[path].extend(stale)
-  expect restored(folder, 0).is_empty()
+  expect restored(folder, none).is_empty()
 }

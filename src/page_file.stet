@@ -1,7 +1,12 @@
 // A model's folder, seen as numbered pages that change all together or not at all.
 //
-// A change journals each page before it first overwrites it, and commits by removing the journal.
-// Whoever opens the folder and finds a journal there undoes that change first.
+// A change takes these steps, and syncs after each:
+// 1. It copies pages to the journal, before it first overwrites them.
+// 2. It marks the header with the number of copies. It may then write pages, and go back to step 1.
+// 3. It writes the last of its pages.
+// 4. It writes a header with no mark, which commits it.
+// 5. It removes the journal.
+// Whoever opens the folder and finds a journal there finishes or undoes that change first.
 import bytes { Bytes }
 import file_changes
 import io
@@ -19,7 +24,6 @@ data Header {
   page_count: PageCount,
   root: List<u8>,  // whatever the caller keeps beside its pages
   // This is set during a change, to the number of copies in the journal that the file depends on.
-  // It shows when the journal has been lost or damaged.
   journaled: Size? = none,
 }
 
@@ -84,34 +88,49 @@ fn open_to_write(path: Path) -> PageFile {
   PageFile { lock, folder, file, header, journal }
 }
 
-// Undoes an unfinished change. If this is cut short too, running it again finishes it.
+// Deals with a change that was cut short. If this is cut short too, running it again finishes it.
 fn recover(folder: io.Folder) {
   if not folder.exists(journal_name) { return }
 
   file = folder.open_to_write(mesh_name, create: false)
+  found = read_header(file)  // This is none if a power cut tore it.
+  if found is some(header) {
+    // After a kill or a failed sync, what reads back may not be on the disk yet.
+    save_header(file, header)
+    if header.journaled is none {
+      folder.remove(journal_name)
+      return
+    }
+  }
 
-  // A power cut may have torn the header, and then all that's known is what's in the journal.
-  durable_count = read_header(file)?.journaled else 0
-  saved = journal.undo(folder, durable_count, original => {
+  saved = journal.undo(folder, found?.journaled, original => {
     var stored = List<u8>()
     original.seal_into(edit stored)
     file.write_at(original.number * page_size, stored)
   })
 
-  header = bytes.try_decode<Header>(saved)
+  old_header = bytes.try_decode<Header>(saved)
     else fail Damaged { problem: "the journal's header is unreadable" }
-  file.resize(header.page_count * page_size)
-  settle(folder, file, header)
+  file.resize(old_header.page_count * page_size)
+  settle(folder, file, old_header)
 }
 
 // Makes what's in the file the model's state.
 fn settle(folder: io.Folder, file: io.File, header: Header) {
-  // The journal is only given up once the pages are durable.
-  claim before io.Folder.remove(_, _, _) { io.File.sync returned _ }
+  // The pages are durable before the header vouches for them, and it is before the journal goes.
+  claim before save_header(_, _) { io.File.sync returned _ }
+  claim before io.Folder.remove(_, _, _) { save_header returned _ }
+
+  file.sync()
+  save_header(file, header)
+  folder.remove(journal_name)
+}
+
+fn save_header(file: io.File, header: Header) {
+  claim if succeeds { io.File.sync returned _ }
 
   file.write_at(0, sealed_header(header))
   file.sync()
-  folder.remove(journal_name)
 }
 
 fn sealed_header(header: Header) -> List<u8> {
@@ -167,7 +186,7 @@ pub fn PageFile.write(edit self, pages: [read Page]) {
   journal.save(existing, (edit original) => read_page(@file, edit original))
   if @header.journaled != journal.count {
     @header.journaled = journal.count
-    @file.write_at(0, sealed_header(@header))
+    save_header(@file, @header)
   }
 
   write_runs(@file, pages)

@@ -38,9 +38,11 @@ fn start_change() -> PageFile {
   file
 }
 
+fn commit_change() { start_change().commit(6, "new") }
+
 test "a committed change is kept" {
   make_old_model()
-  start_change().commit(6, "new")
+  commit_change()
   Disk.restart(0)
   expect contents() == "new caccb"
   expect io.list_names("model") == ["terrain.mesh"]
@@ -58,9 +60,9 @@ test "a power cut in a change, and another in its recovery, leave the old pages 
   make_old_model()
   Disk.garbles_torn_writes = true
   Disk.shows_freed_blocks = true
-  Disk.power_loss_after = each(0..20)
+  Disk.power_loss_after = each(0..26)
   is_committed = {
-    start_change().commit(6, "new")
+    commit_change()
     true
   } catch _ {
     false
@@ -69,11 +71,24 @@ test "a power cut in a change, and another in its recovery, leave the old pages 
   seed = each(0..6)
   Disk.restart(seed)
 
-  Disk.power_loss_after = each(0..8)
+  Disk.power_loss_after = each(0..12)
   _ = contents() catch _ { "" }
   Disk.restart(seed + 1)
 
   expect contents() == "new caccb" or (contents() == "old aaa" and not is_committed)
+}
+
+test "a power cut in recovery is safe even after a sync has failed" {
+  make_old_model()
+  Disk.syncs_before_failure = each(0..9)
+  expect commit_change() fails io.Error { .. }
+  Disk.syncs_before_failure = none
+
+  Disk.garbles_torn_writes = true
+  Disk.power_loss_after = each(0..12)
+  _ = contents() catch _ { "" }
+  Disk.restart(each(0..12))
+  expect contents() is "old aaa" | "new caccb"
 }
 
 test "a lost journal is noticed" {

@@ -30,14 +30,15 @@ for delay in 0 0.02 0.05 0.1 0.2; do
   kill -9 "$adder" 2> /dev/null || true
   wait "$adder" || true
 
-  expected=after
-  if [ -e model/terrain.journal ]; then
-    expected=before
-    undone=$((undone + 1))
-  fi
-
+  # A kill just after the commit leaves a journal too, but only a journal can bring back `before`.
+  had_journal=$([ -e model/terrain.journal ] && echo yes || echo no)
   "$PROGRAM" check model
-  [ "$(mesh_sum model)" = "$(mesh_sum $expected)" ] || { echo "not as $expected the add"; exit 1; }
+  if [ "$had_journal" = yes ] && [ "$(mesh_sum model)" = "$(mesh_sum before)" ]; then
+    undone=$((undone + 1))
+  elif [ "$(mesh_sum model)" != "$(mesh_sum after)" ]; then
+    echo "the model is neither as it was before the add, nor as it is after"
+    exit 1
+  fi
 done
 
 [ "$undone" -gt 0 ] || { echo "no kill came before the commit"; exit 1; }
