@@ -1,4 +1,3 @@
-import arrays
 import system { FakeDisk }
 import ./fixtures { mesh_of, scattered, stored_triangles }
 import ./geometry { max_coordinate }
@@ -35,7 +34,8 @@ test "a mesh of several pages is the same, even with one page of memory" {
 test "ties are decided exactly at the ends of the range" (survey: List<GridPoint>) {
   var built = mesh_of(on_grid(survey).map(p => enlarged(p)))
   expected = plain.triangles(on_grid(survey))
-  expect stored_triangles(edit built) == expected.map(t => arrays.map(t, p => enlarged(p)))
+  expect stored_triangles(edit built)
+    == expected.map(t => [enlarged(t[0]), enlarged(t[1]), enlarged(t[2])])
 }
 
 fn enlarged(p: Point) -> Point {

@@ -4,7 +4,6 @@
 // counterclockwise. An edge holds the corner that it starts at, and a link to its twin, which is
 // the same edge in the neighboring triangle. Corners are stored in full and not by reference, so a
 // step of a walk needs only one page, and moving a triangle changes only three links.
-import hint
 import ./geometry { Coordinate, Height, Location, Point, max_coordinate, max_height }
 import ./page { Damaged, PageNumber, body_size, page_size }
 
@@ -95,7 +94,6 @@ pub fn set_twin_at(edit page: [u8], edge: Edge, twin: Edge) {
 }
 
 pub fn damaged(edge: Edge, problem: Str) -> Damaged {
-  hint.no_inline()
   Damaged { problem: "triangle {edge.slot} of page {edge.page} {problem}" }
 }
 
