@@ -13,4 +13,19 @@
 4. Surveying a location again changes its height, and adds no point.
 5. After any kill, power cut or disk failure, I have the surface from before the `add` or the one from after it. If it said that it was done, I have the one from after.
 6. A reported height is the height of the surface at that place, and never comes from a damaged page.
-7. The memory that's needed doesn't depend on holding the model or the survey.
+7. I can work with a model, or a survey, that's far larger than my memory.
+
+## Other rules
+- x and y are within 1,000,000,000 m of zero, and a height within 1,000,000 m. A model can grow to 16 TiB.
+- One bad line refuses the whole survey, and the message gives its number. A header row has to start with `#`.
+- If a survey repeats a location, its last height counts. Each repeat is counted as "updated", even if the height is the same.
+- An `add` that fails or is killed at its very end may still have happened. Running it again is safe.
+- While all the points are on one line, there are no triangles, and there are heights only on that line, between its ends.
+- Heights and crossings are rounded to the millimetre, with a half going to the even one. A row's distance is measured to its rounded location.
+- A section leaves out what's outside the surveyed area, but its distances still count from X1 Y1. It fails only if all of the line is outside.
+- With `--step`, there are rows only at multiples of the step, so the line's end may have none. Their heights are read off the straight lines between the rounded rows of the plain section, so on steep ground they can differ slightly from `height`'s.
+- `points` and `triangles` print in the order that they're stored.
+- Commands that read share a model. An `add` reads its whole survey, then waits until it has the model alone, and the others wait for it.
+- The first command after a kill needs to be able to write the model's folder, even if it only reads. Until then the journal is part of the model, so copy the whole folder.
+- A damaged page, or a lost journal, is reported and isn't repaired. Output that was printed before the damage was reached is right, but incomplete.
+- Sorting a large survey takes 20 bytes for each point in the model's folder, until the `add` ends.
