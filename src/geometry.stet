@@ -204,20 +204,4 @@ proof fn corner_is_convex(a: Location, b: Location, left: Location, right: Locat
       + square(a, left) * double_area(b, a, right)
       + square(a, right) * double_area(a, b, left)
   prove square(a, b) >= 0 and square(a, right) >= 0 and square(a, left) > 0
-
-  positive_factor(
-    square(a, b),
-    double_area(left, a, right),
-    circle_determinant(a, b, left, right),
-    square(a, left),
-    double_area(b, a, right),
-    square(a, right),
-    double_area(a, b, left),
-  )
-}
-
-proof fn positive_factor(k: Int, x: Int, rest: Int, a: Int, b: Int, c: Int, d: Int) {
-  require k * x == rest + a * b + c * d, k >= 0, rest >= 0, a > 0, b > 0, c >= 0, d >= 0
-
-  claim x > 0
 }

@@ -18,6 +18,7 @@ fn distance(a: Location, b: Location) -> Distance {
   squared = squared_distance(a, b)
   var low: Distance = 0, high: Distance = max_distance
   while low < high {
+    // A root rounds to the least n for which n * (n + 1) is at least the square.
     invariant low <= high
       and squared <= high * (high + 1)
       and (low == 0 or (low - 1) * low < squared)
