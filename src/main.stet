@@ -8,7 +8,7 @@ import ./geometry { Coordinate, Location }
 import ./insert { insert }
 import ./mesh { Mesh }
 import ./page { Damaged, page_size }
-import ./page_cache { ModelFull }
+import ./page_cache { ModelFull, PageCache }
 import ./page_file { FolderProblem }
 import ./profile { Profile }
 import ./scan
@@ -80,12 +80,18 @@ data Outside {}
 data BadLine { number: Int, mistake: Mistake }
 
 fn open_to_read(model: cli.File, memory: Memory) -> Mesh {
+  claim before Mesh.open(_, _, pages) { pages == memory.bytes / page_size }
+
   Mesh.open(model.path(), :read_only, memory.bytes / page_size)
 }
 
 // The whole survey is read before the model is locked. So a bad line changes nothing, and a slow
 // input keeps nobody waiting, even if it's piped from a command that's reading the same model.
 fn add(model: cli.File, input: cli.FileOrDash?, memory: Memory) {
+  // The sorter and the cache get half of the memory each.
+  claim before Sorter.new(_, bytes) { bytes == memory.bytes / 2 }
+  claim before Mesh.open(_, _, pages) { pages == memory.bytes / 2 / page_size }
+
   page_file.require_model(model.path())
   half = memory.bytes / 2
   var sorter = Sorter.new(model.path(), half), line_number = 0
@@ -113,6 +119,10 @@ fn print_section(edit terrain: Mesh, line: Line, step: StepMetres?) {
 }
 
 fn run(options: Options) {
+  // Whatever the command, neither the cache nor the sorter is given more than --memory.
+  claim before PageCache.new(_, pages) { pages * page_size <= options.memory.bytes }
+  claim before Sorter.new(_, bytes) { bytes <= options.memory.bytes }
+
   memory = options.memory
   match options.command {
     :create(model) => mesh.create(model.path())

@@ -27,6 +27,8 @@ pub type Mesh {
 pub fn create(path: Path) { page_file.create(path, bytes.encode(Summary {})) }
 
 pub fn Mesh.open(path: Path, access: Access, cache_pages: Capacity) -> Mesh {
+  claim before PageCache.new(_, capacity) { capacity == cache_pages }
+
   file = PageFile.open(path, access)
   summary = bytes.try_decode<Summary>(file.root())
     else fail Damaged { problem: "the summary is unreadable" }

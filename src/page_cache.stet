@@ -24,8 +24,13 @@ pub type PageCache {
   hand: Size = 0,
   pub readonly pages_read: Size = 0,
 }
+  // It never holds more pages than it was first given room for.
+  claim @frames.size <= @capacity
+  claim every method { @capacity == old @capacity }
 
 pub fn PageCache.new(take file: PageFile, capacity: Capacity) -> PageCache {
+  claim result.capacity == capacity
+
   page_count = file.page_count()
   PageCache { file, capacity, page_count }
 }

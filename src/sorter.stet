@@ -20,10 +20,15 @@ pub type Sorter {
   file: io.File? = none,
   pub readonly count: Size = 0,
 } where run_length >= 1
+  // It never holds more than one run of points.
+  claim @pending.size <= @run_length
+  claim every method { @run_length == old @run_length }
 
 // `folder` is where the file is made, if one is needed.
 pub fn Sorter.new(folder: Path, memory_bytes: Int) -> Sorter {
   require memory_bytes >= sorting_size
+
+  claim result.run_length == memory_bytes / sorting_size
 
   Sorter { folder, run_length: memory_bytes / sorting_size }
 }
