@@ -95,11 +95,17 @@ fn add(model: cli.File, input: cli.FileOrDash?, memory: Memory) {
   page_file.require_model(model.path())
   half = memory.bytes / 2
   var sorter = Sorter.new(model.path(), half), line_number = 0
-  io.reader_or_stdin(input?.path()).each_line(line => {
+  io.reader_or_stdin(input?.path()).each_line(survey.max_line_bytes, line => {
     line_number += 1
     parsed = survey.parse_line(line) catch mistake { fail BadLine { number: line_number, mistake } }
     if parsed is some(point) { sorter.add(point) }
-  })
+  }) catch io.Error(failure) {
+    if failure.line_number > 0 {
+      fail BadLine { number: failure.line_number, mistake: :too_long }
+    }
+
+    fail failure
+  }
 
   var terrain = Mesh.open(model.path(), :read_write, half / page_size)
   (count, before) = (sorter.count, terrain.summary.points)

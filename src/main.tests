@@ -92,6 +92,19 @@ test "a survey with a bad line adds nothing" with scenarios {
   })
 }
 
+test "a line that doesn't end is refused before it fills the memory" with scenarios {
+  with_model(pyramid, () => {
+    longest = "#".repeat((64 << 10) - 1) + "\n"
+    expect output("add m", longest + "1 1 1\n") == "1 added, 0 updated\n"
+    for line in ["#" + longest, "2 2 2\r".repeat(20_000)] {
+      expect run_command("add m", input: "3 3 3\n" + line)
+        == refusal(2, "line 2: a line has to end with a line feed, within 64 KiB")
+    }
+
+    expect output("info m").starts_with("points 6\n")
+  })
+}
+
 test "mistakes in a command are reported" with scenarios {
   with_model(pyramid, () => {
     expect run_command("create m") == refusal(2, "that folder already has a model")

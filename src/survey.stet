@@ -3,11 +3,15 @@ import ./geometry { Coordinate, Height, Location, Point }
 
 pub type Metres = Decimal(3)
 
+// With its line ending. A file that has none mustn't be read into memory as one line.
+pub const max_line_bytes = 64 << 10
+
 pub table Mistake  | message: LogLine {
   field_count      | "expected three numbers: x, y and height"
   not_a_number     | "expected a number of metres, with no digit finer than a millimetre"
   coordinate_range | "x and y have to be within 1,000,000,000 m of zero"
   height_range     | "a height has to be within 1,000,000 m of zero"
+  too_long         | "a line has to end with a line feed, within 64 KiB"
 }
 
 // Reads "x y height" or "x,y,height". Returns none for a blank line, or one that starts with #.

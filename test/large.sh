@@ -4,7 +4,7 @@
 set -eu
 
 # Each command's peak resident memory, in KiB, is noted in the file `peaks`.
-terrain() { env time -a -o peaks -f "%M $1" "$PROGRAM" --memory 8M "$@"; }
+terrain() { env time -q -a -o peaks -f "%M $1" "$PROGRAM" --memory 8M "$@"; }
 
 expect() {
   [ "$1" = "$2" ] || { echo "expected '$2', but got '$1'"; exit 1; }
@@ -44,6 +44,11 @@ awk 'BEGIN { for (i = 0; i < 200000; i++) print i % 100000, int(i / 100000) * 10
 terrain create banks
 expect "$(terrain add banks transects)" "200000 added, 0 updated"
 terrain check banks
+
+# A survey whose lines end with carriage returns alone is one long line.
+tr '\n' '\r' < grid > one_line
+expect "$(terrain add banks one_line 2>&1)" \
+  "terrain: line 1: a line has to end with a line feed, within 64 KiB"
 
 # No command took twice its 8M. With the default of 128M, `add` and `check` take over 70M.
 awk '$1 > 16 * 1024 { print $2 " took " $1 " KiB"; over = 1 } END { exit over || NR == 0 }' peaks
