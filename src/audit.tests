@@ -1,6 +1,6 @@
 import random
 import system { FakeDisk }
-import ./fixtures { mesh_of, scattered }
+import ./fixtures { mesh_of, scattered, stored_triangles }
 import ./geometry { Point }
 import ./walk
 import ./plain { GridPoint, on_grid, point }
@@ -40,6 +40,36 @@ test "awkward surveys make sound meshes, in any order" {
   var built = mesh_of(survey, 8)
   expect verdict(edit built) == "sound"
   expect built.summary.points == plain.distinct_points(survey).size
+}
+
+// The 108 whole locations that are 1,105 from the origin.
+fn circle() -> List<Point> {
+  var points = List<Point>()
+  for x in -1105..=1105 {
+    y = (1105 * 1105 - x * x).isqrt()
+    if x * x + y * y != 1105 * 1105 { continue }
+    points.push(point(x, y))
+    if y != 0 { points.push(point(x, -y)) }
+  }
+
+  points
+}
+
+// Every flip here is a tie, until the middle comes and takes all the others as its neighbors.
+test "points on one circle make one mesh, in any order" {
+  var survey = circle(), rng = random.new(each(0..6))
+  expect survey.size == 108
+  var in_order = mesh_of(survey)
+  expected = stored_triangles(edit in_order)
+  _ = take in_order
+
+  rng.shuffle(edit survey)
+  var built = mesh_of(survey)
+  expect verdict(edit built) == "sound" and stored_triangles(edit built) == expected
+
+  insert.insert(edit built, point(0, 0))
+  expect verdict(edit built) == "sound"
+  expect stored_triangles(edit built).all(corners => corners.has(point(0, 0)))
 }
 
 // A square with a point in the middle.

@@ -18,8 +18,13 @@ type Span = Int where -max_span <= it <= max_span
 // A cross product or a dot product of two vectors between locations.
 pub type Product = i128 where -max_product <= it <= max_product
 
+// Numbers all the locations, by x and then by y.
+pub spec fn ordinal(at: Location) -> Int { at.x * (max_span + 1) + at.y }
+
 // Orders locations by x, and then by y. Along any straight line, that's their order on the line.
 pub fn Location.precedes(self, other: Location) -> Bool {
+  claim result == (ordinal(self) < ordinal(other))
+
   @x < other.x or (@x == other.x and @y < other.y)
 }
 
@@ -155,6 +160,12 @@ pub fn should_flip(a: Location, b: Location, left: Location, right: Location) ->
   claim if circle_determinant(a, b, left, right) > 0 { result }
   claim if circle_determinant(a, b, left, right) < 0 { not result }
 
+  // On a tie, the edge that's kept is the one that avoids the last of the four.
+  spec last = max(max(ordinal(a), ordinal(b)), max(ordinal(left), ordinal(right)))
+  claim if circle_determinant(a, b, left, right) == 0 {
+    result == (ordinal(left) != last and ordinal(right) != last)
+  }
+
   side = circle_side(a, b, left, right)
   if side != 0 { side > 0 } else { later(left, right).precedes(later(a, b)) }
 }
@@ -169,12 +180,24 @@ pub proof fn flip_is_not_undone(a: Location, b: Location, left: Location, right:
   claim not (should_flip(a, b, left, right) and should_flip(right, left, a, b))
 }
 
-// A flip never raises the lifted surface, and lowers it unless the four points are on one circle.
+// Adds up the later end of each of a triangle's edges.
+spec fn lateness(a: Location, b: Location, c: Location) -> Int {
+  max(ordinal(a), ordinal(b)) + max(ordinal(b), ordinal(c)) + max(ordinal(c), ordinal(a))
+}
+
+// A flip lowers the lifted surface, or if the four points are on one circle, it leaves that as it
+// was and lowers the lateness. Both are sums over the triangles, so no series of flips can lead
+// back to a mesh that it has been through, however long it is.
 pub proof fn flip_lowers_surface(a: Location, b: Location, left: Location, right: Location) {
   spec before = lifted_volume(a, b, left) + lifted_volume(b, a, right)
   spec after = lifted_volume(left, a, right) + lifted_volume(left, right, b)
   claim if should_flip(a, b, left, right) {
     after < before or (after == before and circle_determinant(a, b, left, right) == 0)
+  }
+
+  claim if should_flip(a, b, left, right) and after == before {
+    lateness(left, a, right) + lateness(left, right, b)
+      < lateness(a, b, left) + lateness(b, a, right)
   }
 }
 
