@@ -61,6 +61,23 @@ pub fn squared_distance(a: Location, b: Location) -> Product {
   add_products(a.x - b.x, a.x - b.x, a.y - b.y, a.y - b.y)
 }
 
+// How far `at` is along the line from `a` to `b`. It's 0 at `a`, and `square(a, b)` at `b`.
+pub spec fn along(a: Location, b: Location, at: Location) -> Int {
+  (b.x - a.x) * (at.x - a.x) + (b.y - a.y) * (at.y - a.y)
+}
+
+pub fn progress(a: Location, b: Location, at: Location) -> Product {
+  claim never panics
+  claim result == along(a, b, at)
+
+  add_products(b.x - a.x, at.x - a.x, b.y - a.y, at.y - a.y)
+}
+
+// `at` is on the edge from `a` to `b`, and isn't at either end.
+pub spec fn is_between(a: Location, b: Location, at: Location) -> Bool {
+  double_area(a, b, at) == 0 and along(a, b, at) > 0 and along(b, a, at) > 0
+}
+
 // Lift each location onto the bowl z = x² + y². A point is inside a triangle's circle just when
 // it's then below the triangle's plane, so a Delaunay mesh is the one that lies lowest.
 pub spec fn lift(a: Location) -> Int { a.x * a.x + a.y * a.y }

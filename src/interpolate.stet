@@ -1,11 +1,34 @@
 // Values between surveyed points. Each is worked out exactly, and rounded once, to the millimetre.
-import ./geometry { Coordinate, Height, Location, Point, Product, double_area, turn }
+import ./geometry {
+  Coordinate, Height, Location, Point, Product, along, double_area, is_between, progress, square,
+  turn,
+}
 
 pub type Weight = Product where it >= 0
 
 // `value` is a whole number that's nearest to `sum / total`.
 pub spec fn is_nearest(value: Int, sum: Int, total: Int) -> Bool {
   -total <= 2 * (value * total - sum) <= total
+}
+
+// The height of the plane through the corners, times `double_area`, by Cramer's rule.
+spec fn plane_sum(a: Point, b: Point, c: Point, at: Location) -> Int {
+  slope_x = (b.height - a.height) * (c.at.y - a.at.y) - (c.height - a.height) * (b.at.y - a.at.y)
+  slope_y = (c.height - a.height) * (b.at.x - a.at.x) - (b.height - a.height) * (c.at.x - a.at.x)
+  a.height * double_area(a.at, b.at, c.at) + slope_x * (at.x - a.at.x) + slope_y * (at.y - a.at.y)
+}
+
+pub spec fn is_plane_height(height: Int, a: Point, b: Point, c: Point, at: Location) -> Bool {
+  is_nearest(height, plane_sum(a, b, c, at), double_area(a.at, b.at, c.at))
+}
+
+// The height of the straight line from `a` to `b`, times the square of the edge's length.
+spec fn edge_sum(a: Point, b: Point, at: Location) -> Int {
+  a.height * square(a.at, b.at) + (b.height - a.height) * along(a.at, b.at, at)
+}
+
+pub spec fn is_edge_height(height: Int, a: Point, b: Point, at: Location) -> Bool {
+  is_nearest(height, edge_sum(a, b, at), square(a.at, b.at))
 }
 
 // The weighted mean of three values. A tie goes to the even number.
@@ -28,17 +51,7 @@ fn blend(
 
 // `at` has to be in the triangle or on its edge, and the corners have to run counterclockwise.
 pub fn height_in_triangle(a: Point, b: Point, c: Point, at: Location) -> Height {
-  // It's the height of the plane through the corners, by Cramer's rule.
-  spec area = double_area(a.at, b.at, c.at)
-  spec slope_x =
-    (b.height - a.height) * (c.at.y - a.at.y) - (c.height - a.height) * (b.at.y - a.at.y)
-  spec slope_y =
-    (c.height - a.height) * (b.at.x - a.at.x) - (b.height - a.height) * (c.at.x - a.at.x)
-  claim is_nearest(
-    result,
-    a.height * area + slope_x * (at.x - a.at.x) + slope_y * (at.y - a.at.y),
-    area,
-  )
+  claim is_plane_height(result, a, b, c, at)
 
   // It makes up no hill or hollow.
   claim min(a.height, min(b.height, c.height)) <= result <= max(a.height, max(b.height, c.height))
@@ -75,8 +88,27 @@ pub fn between(a: Coordinate, from_a: Weight, b: Coordinate, from_b: Weight) -> 
 
 // `at` has to be on the edge from `a` to `b`.
 pub fn height_on_edge(a: Point, b: Point, at: Location) -> Height {
-  point_between(a, grid_distance(a.at, at), b, grid_distance(b.at, at)).height
+  claim is_edge_height(result, a, b, at)
+  claim min(a.height, b.height) <= result <= max(a.height, b.height)
+
+  between(a.height, progress(a.at, b.at, at), b.height, progress(b.at, a.at, at))
 }
 
-// Along one line this is in proportion to the true distance, and it's a whole number.
-fn grid_distance(a: Location, b: Location) -> Int { (a.x - b.x).abs() + (a.y - b.y).abs() }
+// The surface has no step at an edge: the height there is also that of any triangle beside it.
+pub proof fn edge_meets_plane(height: Int, a: Point, b: Point, c: Point, at: Location) {
+  require is_between(a.at, b.at, at), double_area(a.at, b.at, c.at) > 0
+  require is_edge_height(height, a, b, at)
+
+  claim is_plane_height(height, a, b, c, at)
+
+  (length, area) = (square(a.at, b.at), double_area(a.at, b.at, c.at))
+  prove length == along(a.at, b.at, at) + along(b.at, a.at, at)
+  same_fraction(height, edge_sum(a, b, at), length, plane_sum(a, b, c, at), area)
+}
+
+proof fn same_fraction(value: Int, sum: Int, total: Int, other_sum: Int, other_total: Int) {
+  require total > 0, other_total > 0, sum * other_total == other_sum * total
+  require is_nearest(value, sum, total)
+
+  claim is_nearest(value, other_sum, other_total)
+}
