@@ -35,6 +35,21 @@ fn Edge.offset(self) -> Int { (@slot * 3 + @side) * edge_size }
 // with that as its third corner, so every edge has a twin.
 pub type Corner = Point?
 
+// Each write below claims that it reads back, and that everything else reads as it did before.
+spec fn is_same_place(a: Edge, b: Edge) -> Bool { a.slot == b.slot and a.side == b.side }
+
+spec fn keeps_corner(before: [u8], after: [u8], edge: Edge) -> Bool {
+  require before.size == page_size, after.size == page_size
+
+  if corner_at(before, edge) returns corner { corner_at(after, edge) returns corner }
+}
+
+spec fn keeps_twin(before: [u8], after: [u8], edge: Edge) -> Bool {
+  require before.size == page_size, after.size == page_size
+
+  if twin_at(before, edge) returns twin { twin_at(after, edge) returns twin }
+}
+
 pub fn used_slots(page: [u8]) -> u64 {
   require page.size == page_size
 
@@ -43,6 +58,11 @@ pub fn used_slots(page: [u8]) -> u64 {
 
 pub fn set_used_slots(edit page: [u8], used: u64) {
   require page.size == page_size
+
+  claim used_slots(page) == used
+  claim every other: Edge {
+    keeps_corner(old page, page, other) and keeps_twin(old page, page, other)
+  }
 
   page.store_le64(bitmap_at, used)
 }
@@ -66,6 +86,12 @@ pub inline fn corner_at(page: [u8], edge: Edge) -> Corner {
 pub fn set_corner_at(edit page: [u8], edge: Edge, corner: Corner) {
   require page.size == page_size
 
+  claim corner_at(page, edge) == corner and used_slots(page) == used_slots(old page)
+  claim every other: Edge { keeps_twin(old page, page, other) }
+  claim every other: Edge {
+    is_same_place(other, edge) or keeps_corner(old page, page, other)
+  }
+
   at = edge.offset()
   if corner is some(point) {
     store_48(edit page, at, point.at.x + max_coordinate)
@@ -87,6 +113,12 @@ pub inline fn twin_at(page: [u8], edge: Edge) -> Edge {
 
 pub fn set_twin_at(edit page: [u8], edge: Edge, twin: Edge) {
   require page.size == page_size
+
+  claim twin_at(page, edge) == twin and used_slots(page) == used_slots(old page)
+  claim every other: Edge { keeps_corner(old page, page, other) }
+  claim every other: Edge {
+    is_same_place(other, edge) or keeps_twin(old page, page, other)
+  }
 
   at = edge.offset()
   page.store_le32(at + 16, u32(twin.page))
