@@ -5,6 +5,7 @@ import ./page { Damaged, PageNumber }
 import ./page_cache { Capacity, PageCache }
 import ./page_file { Access, PageFile }
 import ./record { Corner, Edge, Slot, damaged }
+import ./soundness { Records }
 
 pub data Summary {
   points: Size = 0,
@@ -22,7 +23,14 @@ pub type Mesh {
   pages: PageCache,
   pub summary: Summary,
   pub recent: Edge? = none,  // where the next walk starts
+
+  // A proof can't see into the file, so it follows each write in `records`. `reads_match` says that
+  // every read so far has agreed with that, and is the condition of the claims about the mesh. They
+  // hold whatever `records` starts as, so they hold of what a model really has when it's opened.
+  pub readonly records: ProofOnly<Records>,
+  pub readonly reads_match: ProofOnly<Bool> = proof_only(true),
 }
+  claim @records.page_count == @pages.page_count
 
 pub fn create(path: Path) { page_file.create(path, bytes.encode(Summary {})) }
 
@@ -32,7 +40,9 @@ pub fn Mesh.open(path: Path, access: Access, cache_pages: Capacity) -> Mesh {
   file = PageFile.open(path, access)
   summary = bytes.try_decode<Summary>(file.root())
     else fail Damaged { problem: "the summary is unreadable" }
-  Mesh { pages: PageCache.new(file, cache_pages), summary }
+  pages = PageCache.new(file, cache_pages)
+  spec page_count = pages.page_count
+  Mesh { pages, summary, records: proof_only(Records { page_count }) }
 }
 
 pub fn Mesh.commit(take self) { (take @pages).commit(bytes.encode(@summary)) }
@@ -59,7 +69,7 @@ inline fn Mesh.view<T: Owned>(edit self, edge: Edge, f: fn([u8]) -> T fails Dama
 }
 
 pub inline fn Mesh.triangle(edit self, edge: Edge) -> Triangle {
-  @view(edge, page => Triangle {
+  found = @view(edge, page => Triangle {
     a: record.corner_at(page, edge),
     b: record.corner_at(page, edge.next()),
     c: record.corner_at(page, edge.previous()),
@@ -67,26 +77,67 @@ pub inline fn Mesh.triangle(edit self, edge: Edge) -> Triangle {
     bc: record.twin_at(page, edge.next()),
     ca: record.twin_at(page, edge.previous()),
   })
+
+  @note_read(proof_only(@records.has(edge) and found == @records.triangle(edge)))
+  found
 }
 
 // The corner that the edge starts at.
 pub fn Mesh.corner(edit self, edge: Edge) -> Corner {
-  @view(edge, page => record.corner_at(page, edge))
+  found = @view(edge, page => record.corner_at(page, edge))
+  @note_read(proof_only(@records.has(edge) and found == @records.corner(edge)))
+  found
 }
 
-pub fn Mesh.twin(edit self, edge: Edge) -> Edge { @view(edge, page => record.twin_at(page, edge)) }
+pub fn Mesh.twin(edit self, edge: Edge) -> Edge {
+  found = @view(edge, page => record.twin_at(page, edge))
+  @note_read(proof_only(@records.has(edge) and found == @records.twin(edge)))
+  found
+}
+
+fn Mesh.used_slots(edit self, number: PageNumber) -> u64 {
+  found = @pages.view(number, page => record.used_slots(page))
+  @note_read(proof_only(found == @records.used_slots(number)))
+  found
+}
+
+inline fn Mesh.note_read(edit self, matches: ProofOnly<Bool>) {
+  @reads_match = proof_only(@reads_match and matches)
+}
 
 pub fn Mesh.set_corner(edit self, edge: Edge, corner: Corner) {
   @pages.change(edge.page, (edit page) => record.set_corner_at(edit page, edge, corner))
+  @records = proof_only(Records { ..@records, corners: @records.corners.with_entry(edge, corner) })
+}
+
+inline fn Mesh.set_twin(edit self, edge: Edge, twin: Edge) {
+  @pages.change(edge.page, (edit page) => record.set_twin_at(edit page, edge, twin))
+  @records = proof_only(Records { ..@records, twins: @records.twins.with_entry(edge, twin) })
+}
+
+fn Mesh.set_used_slots(edit self, number: PageNumber, used: u64) {
+  @pages.change(number, (edit page) => record.set_used_slots(edit page, used))
+  @records = proof_only(Records { ..@records, bitmaps: @records.bitmaps.with_entry(number, used) })
 }
 
 // Makes two edges each other's twin. This is the only way to write a link.
 pub fn Mesh.join(edit self, first: Edge, second: Edge) {
-  @pages.change(first.page, (edit page) => record.set_twin_at(edit page, first, second))
-  @pages.change(second.page, (edit page) => record.set_twin_at(edit page, second, first))
+  @set_twin(first, second)
+  @set_twin(second, first)
 }
 
-pub fn Mesh.add_page(edit self) -> PageNumber { @pages.append() }
+pub fn Mesh.add_page(edit self) -> PageNumber {
+  number = @pages.append()
+  @records = proof_only(
+    Records {
+      ..@records,
+      page_count: @pages.page_count,
+      bitmaps: @records.bitmaps.with_entry(number, 0),
+    }
+  )
+
+  number
+}
 
 // Adds a triangle to a page that has room, and returns its edge from `a` to `b`. The caller has to
 // join all three of its edges.
@@ -94,21 +145,14 @@ pub fn Mesh.add_triangle(edit self, number: PageNumber, a: Corner, b: Corner, c:
   used = @used_slots(number)
   slot = Slot.of((~used).trailing_zeros()) else panic("the caller made room")
   edge = Edge { page: number, slot, side: 0 }
-  @pages.change(number, (edit page) => {
-    record.set_used_slots(edit page, used | (u64(1) << slot))
-    record.set_corner_at(edit page, edge, a)
-    record.set_corner_at(edit page, edge.next(), b)
-    record.set_corner_at(edit page, edge.previous(), c)
-  })
-
+  @set_used_slots(number, used | (u64(1) << slot))
+  @set_corner(edge, a)
+  @set_corner(edge.next(), b)
+  @set_corner(edge.previous(), c)
   edge
 }
 
-fn has_slot(used: u64, slot: Slot) -> Bool { ((used >> slot) & 1) == 1 }
-
-fn Mesh.used_slots(edit self, number: PageNumber) -> u64 {
-  @pages.view(number, page => record.used_slots(page))
-}
+pub fn has_slot(used: u64, slot: Slot) -> Bool { ((used >> slot) & 1) == 1 }
 
 // The first edge of each triangle in a page.
 pub fn Mesh.triangles_in(edit self, number: PageNumber) -> List<Edge> {
@@ -178,7 +222,7 @@ fn Mesh.move_triangles(edit self, leaving: [Edge], to: PageNumber) -> u64 {
   }
 
   staying = @used_slots(from) & ~moved
-  @pages.change(from, (edit page) => record.set_used_slots(edit page, staying))
-  @pages.change(to, (edit page) => record.set_used_slots(edit page, moved))
+  @set_used_slots(from, staying)
+  @set_used_slots(to, moved)
   moved
 }
