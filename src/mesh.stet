@@ -1,10 +1,11 @@
 // The triangles of a model, as records that can be read, linked and added.
 import bytes { Bytes }
+import ./cut { Cut, cut_keeps_sound }
 import ./geometry { Location, Point }
 import ./page { Damaged, PageNumber }
 import ./page_cache { Capacity, PageCache }
 import ./page_file { Access, PageFile }
-import ./record { Corner, Edge, Slot, damaged }
+import ./record { Corner, Edge, Slot, damaged, has_slot }
 import ./soundness { Records }
 
 pub data Summary {
@@ -31,6 +32,7 @@ pub type Mesh {
   pub readonly reads_match: ProofOnly<Bool> = proof_only(true),
 }
   claim @records.page_count == @pages.page_count
+  claim every method { old @reads_match or not @reads_match }
 
 pub fn create(path: Path) { page_file.create(path, bytes.encode(Summary {})) }
 
@@ -69,6 +71,9 @@ inline fn Mesh.view<T: Owned>(edit self, edge: Edge, f: fn([u8]) -> T fails Dama
 }
 
 pub inline fn Mesh.triangle(edit self, edge: Edge) -> Triangle {
+  claim identical(@records, old @records)
+  claim if succeeds and @reads_match { @records.has(edge) and result == @records.triangle(edge) }
+
   found = @view(edge, page => Triangle {
     a: record.corner_at(page, edge),
     b: record.corner_at(page, edge.next()),
@@ -84,18 +89,27 @@ pub inline fn Mesh.triangle(edit self, edge: Edge) -> Triangle {
 
 // The corner that the edge starts at.
 pub fn Mesh.corner(edit self, edge: Edge) -> Corner {
+  claim identical(@records, old @records)
+  claim if succeeds and @reads_match { @records.has(edge) and result == @records.corner(edge) }
+
   found = @view(edge, page => record.corner_at(page, edge))
   @note_read(proof_only(@records.has(edge) and found == @records.corner(edge)))
   found
 }
 
 pub fn Mesh.twin(edit self, edge: Edge) -> Edge {
+  claim identical(@records, old @records)
+  claim if succeeds and @reads_match { @records.has(edge) and result == @records.twin(edge) }
+
   found = @view(edge, page => record.twin_at(page, edge))
   @note_read(proof_only(@records.has(edge) and found == @records.twin(edge)))
   found
 }
 
 fn Mesh.used_slots(edit self, number: PageNumber) -> u64 {
+  claim identical(@records, old @records)
+  claim if succeeds and @reads_match { result == @records.used_slots(number) }
+
   found = @pages.view(number, page => record.used_slots(page))
   @note_read(proof_only(found == @records.used_slots(number)))
   found
@@ -106,36 +120,43 @@ inline fn Mesh.note_read(edit self, matches: ProofOnly<Bool>) {
 }
 
 pub fn Mesh.set_corner(edit self, edge: Edge, corner: Corner) {
+  claim if succeeds {
+    identical(@records, (old @records).with_corner(edge, corner))
+  }
+
   @pages.change(edge.page, (edit page) => record.set_corner_at(edit page, edge, corner))
-  @records = proof_only(Records { ..@records, corners: @records.corners.with_entry(edge, corner) })
+  @records = proof_only(@records.with_corner(edge, corner))
 }
 
 inline fn Mesh.set_twin(edit self, edge: Edge, twin: Edge) {
   @pages.change(edge.page, (edit page) => record.set_twin_at(edit page, edge, twin))
-  @records = proof_only(Records { ..@records, twins: @records.twins.with_entry(edge, twin) })
+  @records = proof_only(@records.with_twin(edge, twin))
 }
 
 fn Mesh.set_used_slots(edit self, number: PageNumber, used: u64) {
+  claim if succeeds { identical(@records, (old @records).with_slots(number, used)) }
+
   @pages.change(number, (edit page) => record.set_used_slots(edit page, used))
-  @records = proof_only(Records { ..@records, bitmaps: @records.bitmaps.with_entry(number, used) })
+  @records = proof_only(@records.with_slots(number, used))
 }
 
 // Makes two edges each other's twin. This is the only way to write a link.
 pub fn Mesh.join(edit self, first: Edge, second: Edge) {
+  claim if succeeds {
+    identical(@records, (old @records).with_twin(first, second).with_twin(second, first))
+  }
+
   @set_twin(first, second)
   @set_twin(second, first)
 }
 
 pub fn Mesh.add_page(edit self) -> PageNumber {
-  number = @pages.append()
-  @records = proof_only(
-    Records {
-      ..@records,
-      page_count: @pages.page_count,
-      bitmaps: @records.bitmaps.with_entry(number, 0),
-    }
-  )
+  claim if succeeds {
+    result == old @records.page_count and identical(@records, (old @records).with_page(result))
+  }
 
+  number = @pages.append()
+  @records = proof_only(@records.with_page(number))
   number
 }
 
@@ -151,8 +172,6 @@ pub fn Mesh.add_triangle(edit self, number: PageNumber, a: Corner, b: Corner, c:
   @set_corner(edge.previous(), c)
   edge
 }
-
-pub fn has_slot(used: u64, slot: Slot) -> Bool { ((used >> slot) & 1) == 1 }
 
 // The first edge of each triangle in a page.
 pub fn Mesh.triangles_in(edit self, number: PageNumber) -> List<Edge> {
@@ -171,21 +190,42 @@ pub fn Mesh.triangles_in(edit self, number: PageNumber) -> List<Edge> {
 // A full page is cut in two across its longer direction, as a B-tree's is. So each page keeps
 // covering one patch of ground, whatever order the points come in.
 pub fn Mesh.make_room(edit self, edge: Edge) -> Edge {
-  if @used_slots(edge.page).count_ones() + 2 <= record.slots_per_page { return edge }
+  // The mesh stays sound, and keeps the same triangles with the same neighbors.
+  spec was = old @records
+  claim if succeeds and @reads_match and was.is_sound() and was.has(edge) {
+    @records.is_sound()
+      and @records.has(result)
+      and @records.corners_from(result) == was.corners_from(edge)
+      and (identical(@records, was) or any cut: Cut { cut.leads(was, @records) })
+  }
 
-  leaving = @far_half(edge.page)
-  new_page = @add_page()
-  moved = @move_triangles(leaving, new_page)
+  used = @used_slots(edge.page)
+  if used.count_ones() + 2 <= record.slots_per_page { return edge }
+
+  leaving = @far_half(edge.page) & used
+  prove every slot: Slot {
+    if has_slot(leaving, slot) { has_slot(used, slot) }
+  }
+
+  cut = Cut { from: edge.page, leaving, to: @add_page() }
+  @move_triangles(cut)
+  proof if @reads_match and was.is_sound() and was.has(edge) { cut_keeps_sound(cut, was, @records) }
   @recent = none
-  if has_slot(moved, edge.slot) { Edge { ..edge, page: new_page } } else { edge }
+  cut.new_place(edge)
 }
 
-fn Mesh.far_half(edit self, number: PageNumber) -> List<Edge> {
+// Returns a bitmap of slots.
+fn Mesh.far_half(edit self, number: PageNumber) -> u64 {
+  claim identical(@records, old @records)
+
   var placed = @triangles_in(number).map(edge => (edge, middle(@triangle(edge))))
   width = spread(placed.map(((_, at)) => at.x))
   depth = spread(placed.map(((_, at)) => at.y))
   placed.sort_by_int(((_, at)) => if width >= depth { at.x } else { at.y })
-  placed[placed.size / 2..].map(((edge, _)) => edge)
+
+  var slots: u64 = 0
+  for (edge, _) in placed[placed.size / 2..] { slots |= u64(1) << edge.slot }
+  slots
 }
 
 fn spread(numbers: [Int]) -> Int {
@@ -205,24 +245,33 @@ fn middle(triangle: Triangle) -> Location {
   Location { x: x / count, y: y / count }
 }
 
-// Moves triangles of one page to the same slots of an empty one, and returns a bitmap of the slots.
-fn Mesh.move_triangles(edit self, leaving: [Edge], to: PageNumber) -> u64 {
-  from = leaving[0].page
-  var moved: u64 = 0
-  for edge in leaving { moved |= u64(1) << edge.slot }
-
-  for first in leaving {
-    for edge in [first, first.next(), first.previous()] {
-      new_edge = Edge { ..edge, page: to }
-      twin = @twin(edge)
-      moves_too = twin.page == from and has_slot(moved, twin.slot)
-      @set_corner(new_edge, @corner(edge))
-      @join(new_edge, if moves_too { Edge { ..twin, page: to } } else { twin })
+fn Mesh.move_triangles(edit self, cut: Cut) {
+  spec was = old @records
+  spec is_ready = was.links_agree()
+    and 1 <= cut.from < cut.to < was.page_count
+    and was.used_slots(cut.to) == 0
+    and every edge: Edge {
+      if cut.moves(edge) { was.has(edge) }
     }
+
+  claim if succeeds and @reads_match and is_ready { cut.leads(was, @records) }
+
+  for index in 0..3 * record.slots_per_page {
+    invariant if @reads_match and is_ready { cut.has_copied(index, was, @records) }
+
+    edge = Edge { page: cut.from, slot: index / 3, side: index % 3 }
+    if not cut.moves(edge) { continue }
+    (corner, twin) = (@corner(edge), @twin(edge))
+    @set_corner(cut.new_place(edge), corner)
+    @join(cut.new_place(edge), cut.new_place(twin))
   }
 
-  staying = @used_slots(from) & ~moved
-  @set_used_slots(from, staying)
-  @set_used_slots(to, moved)
-  moved
+  used = @used_slots(cut.from)
+  staying = used & ~cut.leaving
+  prove every slot: Slot {
+    has_slot(staying, slot) == (has_slot(used, slot) and not has_slot(cut.leaving, slot))
+  }
+
+  @set_used_slots(cut.from, staying)
+  @set_used_slots(cut.to, cut.leaving)
 }

@@ -50,6 +50,8 @@ spec fn keeps_twin(before: [u8], after: [u8], edge: Edge) -> Bool {
   if twin_at(before, edge) returns twin { twin_at(after, edge) returns twin }
 }
 
+pub fn has_slot(used: u64, slot: Slot) -> Bool { ((used >> slot) & 1) == 1 }
+
 pub fn used_slots(page: [u8]) -> u64 {
   require page.size == page_size
 

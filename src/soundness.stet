@@ -1,7 +1,8 @@
 // What a mesh's records hold, as proofs see it, and the rules that they have to keep.
-import ./mesh { Triangle, has_slot }
+import ./geometry { double_area }
+import ./mesh { Triangle }
 import ./page { PageNumber }
-import ./record { Corner, Edge }
+import ./record { Corner, Edge, has_slot }
 
 // Every record of a mesh at once, whether it's in memory or on the disk.
 pub spec data Records {
@@ -11,16 +12,84 @@ pub spec data Records {
   twins: SpecMap<Edge, Edge> = SpecMap(),
 }
 
-pub spec fn Records.used_slots(self, page: PageNumber) -> u64 { @bitmaps.get(page) else 0 }
+pub spec fn Records.used_slots(self, page: PageNumber) -> u64 {
+  opaque
+  @bitmaps.get(page) else 0
+}
+
+pub spec fn Records.corner(self, edge: Edge) -> Corner {
+  opaque
+  @corners.get(edge) else none
+}
+
+pub spec fn Records.twin(self, edge: Edge) -> Edge {
+  opaque
+  @twins.get(edge) else edge
+}
 
 // The edge's triangle is in use.
 pub spec fn Records.has(self, edge: Edge) -> Bool {
   1 <= edge.page < @page_count and has_slot(@used_slots(edge.page), edge.slot)
 }
 
-pub spec fn Records.corner(self, edge: Edge) -> Corner { @corners.get(edge) else none }
+pub spec fn Records.has_slots_of(self, other: Records) -> Bool {
+  @page_count == other.page_count
+    and every page: PageNumber { @used_slots(page) == other.used_slots(page) }
+}
 
-pub spec fn Records.twin(self, edge: Edge) -> Edge { @twins.get(edge) else edge }
+pub spec fn Records.has_corners_of(self, other: Records) -> Bool {
+  every edge: Edge { @corner(edge) == other.corner(edge) }
+}
+
+pub spec fn Records.has_twins_of(self, other: Records) -> Bool {
+  every edge: Edge { @twin(edge) == other.twin(edge) }
+}
+
+pub spec fn Records.with_corner(self, edge: Edge, corner: Corner) -> Records {
+  opaque
+
+  claim result.has_slots_of(self) and result.has_twins_of(self)
+  claim every other: Edge {
+    result.corner(other) == if other == edge { corner } else { @corner(other) }
+  }
+
+  Records { ..self, corners: @corners.with_entry(edge, corner) }
+}
+
+pub spec fn Records.with_twin(self, edge: Edge, twin: Edge) -> Records {
+  opaque
+
+  claim result.has_slots_of(self) and result.has_corners_of(self)
+  claim every other: Edge {
+    result.twin(other) == if other == edge { twin } else { @twin(other) }
+  }
+
+  Records { ..self, twins: @twins.with_entry(edge, twin) }
+}
+
+pub spec fn Records.with_slots(self, page: PageNumber, used: u64) -> Records {
+  opaque
+
+  claim result.page_count == @page_count
+    and result.has_corners_of(self)
+    and result.has_twins_of(self)
+  claim every other: PageNumber {
+    result.used_slots(other) == if other == page { used } else { @used_slots(other) }
+  }
+
+  Records { ..self, bitmaps: @bitmaps.with_entry(page, used) }
+}
+
+pub spec fn Records.with_page(self, page: PageNumber) -> Records {
+  opaque
+
+  claim result.page_count == page + 1 and result.has_corners_of(self) and result.has_twins_of(self)
+  claim every other: PageNumber {
+    result.used_slots(other) == if other == page { 0 } else { @used_slots(other) }
+  }
+
+  Records { ..self, page_count: page + 1, bitmaps: @bitmaps.with_entry(page, 0) }
+}
 
 pub spec fn Records.triangle(self, edge: Edge) -> Triangle {
   Triangle {
@@ -44,5 +113,25 @@ pub spec fn Records.links_agree(self) -> Bool {
         and @corner(twin) == @corner(edge.next())
         and @corner(edge)?.at != @corner(edge.next())?.at
     }
+  }
+}
+
+// The corners run counterclockwise, around some area. A ghost has no area to ask about.
+pub spec fn is_upright(a: Corner, b: Corner, c: Corner) -> Bool {
+  if (a, b, c) is (some(p), some(q), some(r)) { double_area(p.at, q.at, r.at) > 0 }
+}
+
+pub spec fn Records.corners_from(self, edge: Edge) -> (Corner, Corner, Corner) {
+  (@corner(edge), @corner(edge.next()), @corner(edge.previous()))
+}
+
+pub spec fn Records.is_upright(self, edge: Edge) -> Bool {
+  is_upright(@corner(edge), @corner(edge.next()), @corner(edge.previous()))
+}
+
+// The links agree, and no triangle is folded over or flat.
+pub spec fn Records.is_sound(self) -> Bool {
+  @links_agree() and every edge: Edge {
+    if @has(edge) { @is_upright(edge) }
   }
 }
