@@ -78,6 +78,43 @@ pub spec fn is_between(a: Location, b: Location, at: Location) -> Bool {
   double_area(a, b, at) == 0 and along(a, b, at) > 0 and along(b, a, at) > 0
 }
 
+// A location on the line of one of a triangle's edges, placed by its sides of the other two.
+pub proof fn place_on_edge(a: Location, b: Location, c: Location, at: Location) {
+  require double_area(a, b, c) > 0, double_area(a, b, at) == 0
+
+  claim is_between(a, b, at) == (double_area(b, c, at) > 0 and double_area(c, a, at) > 0)
+  claim if double_area(c, a, at) == 0 { at == a }
+
+  area = double_area(a, b, c)
+  prove along(a, b, at) * area == double_area(c, a, at) * square(a, b)
+  prove along(b, a, at) * area == double_area(b, c, at) * square(a, b)
+  prove square(a, b) > 0
+  prove (at.x - a.x) * area == double_area(c, a, at) * (b.x - a.x)
+  prove (at.y - a.y) * area == double_area(c, a, at) * (b.y - a.y)
+}
+
+// Of three locations on one line, the second in order is between the other two.
+pub proof fn middle_is_between(a: Location, at: Location, b: Location) {
+  require double_area(a, b, at) == 0
+  require (a.precedes(at) and at.precedes(b)) or (b.precedes(at) and at.precedes(a))
+
+  claim is_between(a, b, at)
+
+  order_gives_direction(a, b, at)
+  order_gives_direction(b, a, at)
+}
+
+proof fn order_gives_direction(a: Location, b: Location, at: Location) {
+  require double_area(a, b, at) == 0
+  require (a.precedes(b) and a.precedes(at)) or (b.precedes(a) and at.precedes(a))
+
+  claim along(a, b, at) > 0
+
+  prove square(a, b) > 0
+  prove along(a, b, at) * (b.x - a.x) == (at.x - a.x) * square(a, b)
+  prove along(a, b, at) * (b.y - a.y) == (at.y - a.y) * square(a, b)
+}
+
 // Lift each location onto the bowl z = x² + y². A point is inside a triangle's circle just when
 // it's then below the triangle's plane, so a Delaunay mesh is the one that lies lowest.
 pub spec fn lift(a: Location) -> Int { a.x * a.x + a.y * a.y }

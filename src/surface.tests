@@ -1,5 +1,6 @@
 import system { FakeDisk }
 import ./fixtures { mesh_of, scattered }
+import ./page { Damaged }
 import ./plain { GridPoint, on_grid, point }
 
 with Fs, Disk, FileInfo, FileControl = FakeDisk.new()
@@ -21,6 +22,17 @@ test "points on one line have heights between them, and nowhere else" {
   expect height_at(edit built, point(6, 3).at) == 55
   expect height_at(edit built, point(6, 2).at) is none
   expect height_at(edit built, point(10, 5).at) is none
+}
+
+test "a count of triangles that leads a walk astray is reported as damage" {
+  var flat = mesh_of([point(0, 0), point(8, 4)])
+  flat.summary.triangles = 1
+  expect height_at(edit flat, point(4, 2).at) fails Damaged { .. }
+  _ = take flat
+
+  var built = mesh_of([point(0, 0), point(8, 0), point(0, 8)])
+  built.summary.triangles = 0
+  expect height_at(edit built, point(1, 1).at) fails Damaged { .. }
 }
 
 test "a survey of a plane gives that plane everywhere" {

@@ -1,8 +1,12 @@
 // Finds where a location is in the mesh, by walking across neighbors.
-import ./geometry { Location, Point, Product, squared_distance, turn }
+import ./geometry {
+  Location, Point, Product, double_area, is_between, middle_is_between, place_on_edge,
+  squared_distance, turn,
+}
 import ./mesh { Mesh }
 import ./page { Damaged }
 import ./record { Corner, Edge, damaged }
+import ./soundness { Records }
 
 pub type Position =
   | at_point(Edge)    // at the corner that this edge starts from
@@ -17,6 +21,25 @@ pub fn Position.edge(self) -> Edge {
   }
 }
 
+// The target is where the position says that it is.
+pub spec fn Position.holds(self, records: Records, target: Location) -> Bool {
+  (a, b, c) = records.corners_from(@edge())
+  records.has(@edge()) and a is some(from) and match self {
+    :at_point(_) => from.at == target
+    :on_edge(_) => b is some(to) and is_between(from.at, to.at, target)
+    :inside(_) => b is some(to)
+      and c is some(apex)
+      and double_area(from.at, to.at, target) > 0
+      and double_area(to.at, apex.at, target) > 0
+      and double_area(apex.at, from.at, target) > 0
+    :outside(_) => b is some(to) and c is none and double_area(from.at, to.at, target) > 0
+    :beyond_end(edge) => b is some(to)
+      and c is none
+      and is_between(from.at, target, to.at)
+      and records.twin(edge.next()).next() == records.twin(edge)
+  }
+}
+
 // For a corner that can't be the one at infinity unless the mesh is damaged.
 pub inline fn finite(corner: Corner, edge: Edge) -> Point {
   corner else fail damaged(edge, "has a corner at infinity that doesn't belong there")
@@ -25,6 +48,13 @@ pub inline fn finite(corner: Corner, edge: Edge) -> Point {
 // The mesh needs at least two points, so that it has an edge.
 pub fn locate(edit mesh: Mesh, target: Location) -> Position {
   require mesh.summary.points >= 2
+
+  claim identical(mesh.records, old mesh.records) and mesh.summary == old mesh.summary
+  claim if succeeds and mesh.reads_match and mesh.records.is_sound() {
+    result.holds(mesh.records, target)
+  }
+
+  claim old mesh.reads_match or not mesh.reads_match
 
   near = mesh.recent else nearest_sample(edit mesh, target)
   start = finite_edge(edit mesh, near)
@@ -47,6 +77,9 @@ pub fn finite_edge(edit mesh: Mesh, edge: Edge) -> Edge {
 // A walk from a fixed place crosses about the square root of the number of pages. Starting from
 // the nearest of a few samples brings that down to the cube root, with no index to keep up.
 fn nearest_sample(edit mesh: Mesh, target: Location) -> Edge {
+  claim identical(mesh.records, old mesh.records) and mesh.summary == old mesh.summary
+  claim old mesh.reads_match or not mesh.reads_match
+
   pages = mesh.page_count() - 1
   var count = 1
   while count * count * count < pages { count += 1 }
@@ -65,8 +98,27 @@ fn nearest_sample(edit mesh: Mesh, target: Location) -> Edge {
 // Crosses any edge that has the target on its far side. In a Delaunay mesh, that never comes back
 // to a triangle.
 fn walk_across(edit mesh: Mesh, start: Edge, target: Location) -> Position {
-  var edge = if mesh.corner(start.previous()) is none { mesh.twin(start) } else { start }
+  claim identical(mesh.records, old mesh.records) and mesh.summary == old mesh.summary
+  claim if succeeds and mesh.reads_match and mesh.records.is_sound() {
+    result.holds(mesh.records, target)
+  }
+
+  claim old mesh.reads_match or not mesh.reads_match
+
+  var edge = start
+  if mesh.corner(start.previous()) is none {
+    edge = mesh.twin(start)
+    _ = finite(mesh.corner(edge.previous()), edge)
+  }
+
   for _ in 0..mesh.step_limit() {
+    // A ghost is only entered by crossing an edge that has the target on its far side.
+    invariant if mesh.reads_match
+        and mesh.records.is_sound()
+        and mesh.records.corners_from(edge) is (some(from), some(to), none) {
+      double_area(from.at, to.at, target) > 0
+    }
+
     triangle = mesh.triangle(edge)
     a = finite(triangle.a, edge).at
     b = finite(triangle.b, edge).at
@@ -90,6 +142,13 @@ fn walk_across(edit mesh: Mesh, start: Edge, target: Location) -> Position {
       continue
     }
 
+    proof if mesh.reads_match and mesh.records.is_sound() {
+      prove mesh.records.is_upright(edge)
+      if from_ab == 0 { place_on_edge(a, b, c, target) }
+      if from_bc == 0 { place_on_edge(b, c, a, target) }
+      if from_ca == 0 { place_on_edge(c, a, b, target) }
+    }
+
     return match (from_ab == 0, from_bc == 0, from_ca == 0) {
       (true, _, true) => :at_point(edge)
       (true, true, _) => :at_point(edge.next())
@@ -106,14 +165,24 @@ fn walk_across(edit mesh: Mesh, start: Edge, target: Location) -> Position {
 
 // While all the points are on one line, each edge between two of them has a ghost on both sides.
 fn walk_along_line(edit mesh: Mesh, start: Edge, target: Location) -> Position {
+  claim identical(mesh.records, old mesh.records) and mesh.summary == old mesh.summary
+  claim if succeeds and mesh.reads_match and mesh.records.is_sound() {
+    result.holds(mesh.records, target)
+  }
+
+  claim old mesh.reads_match or not mesh.reads_match
+
   var edge = start
   for _ in 0..mesh.step_limit() {
     ghost = mesh.triangle(edge)
+    if ghost.c is not none { fail damaged(edge, "is missing from the count of triangles") }
     a = finite(ghost.a, edge).at
     b = finite(ghost.b, edge).at
     side = turn(a, b, target)
-    if side != 0 {
-      return :outside(if side > 0 { edge } else { ghost.ab })
+    if side > 0 { return :outside(edge) }
+    if side < 0 {
+      edge = ghost.ab
+      continue
     }
 
     if target == a { return :at_point(edge) }
@@ -123,8 +192,10 @@ fn walk_along_line(edit mesh: Mesh, start: Edge, target: Location) -> Position {
     if target.precedes(a) == is_ascending {
       edge = ghost.ab
     } else if target.precedes(b) == is_ascending {
+      proof if a != b { middle_is_between(a, target, b) }
       return :on_edge(edge)
     } else if ghost.bc.next() == ghost.ab {
+      proof if a != b { middle_is_between(a, b, target) }
       return :beyond_end(edge)
     } else {
       edge = ghost.bc.next()
