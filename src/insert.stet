@@ -1,8 +1,13 @@
 // Adds a point by splitting the triangle that it's in, and flipping edges until the mesh is
 // Delaunay again.
+import ./edits {
+  can_flip, can_split, is_flip, is_in, is_joined, keeps_rim, split_keeps_links, is_split,
+  patch_keeps_links,
+}
 import ./geometry { Point, should_flip, turn }
 import ./mesh { Mesh, Triangle }
 import ./record { Corner, Edge, damaged }
+import ./soundness { same_triangle }
 import ./walk { locate }
 
 // Adds the point, or sets the height of the one that's already at its location.
@@ -12,23 +17,23 @@ pub fn insert(edit mesh: Mesh, point: Point) {
     return
   }
 
-  match locate(edit mesh, point.at) {
-    :at_point(edge) => set_height(edit mesh, edge, point)
-    :inside(edge) | :outside(edge) => {
-      rim = split(edit mesh, edge, point)
-      restore_delaunay(edit mesh, rim, 3)
-    }
-    :on_edge(edge) => {
-      // The split leaves a triangle with no area along that edge, and the flip takes it away.
-      rim = split(edit mesh, edge, point)
-      new_rim = force_flip(edit mesh, rim)
-      restore_delaunay(edit mesh, new_rim, 4)
-    }
-    :beyond_end(edge) => {
-      // Here it's the edge from the point back past the end of the line that has to go.
-      rim = split(edit mesh, edge, point)
-      _ = force_flip(edit mesh, rim.previous())
-    }
+  position = locate(edit mesh, point.at)
+  if position is :at_point(edge) {
+    set_height(edit mesh, edge, point)
+    return
+  }
+
+  rim = mesh.make_room(position.edge())
+  split(edit mesh, rim, point)
+  if position is :on_edge(_) {
+    // The split leaves a triangle with no area along that edge, and the flip takes it away.
+    new_rim = force_flip(edit mesh, rim)
+    restore_delaunay(edit mesh, new_rim, 4)
+  } else if position is :beyond_end(_) {
+    // Here it's the edge from the point back past the end of the line that has to go.
+    _ = force_flip(edit mesh, rim.previous())
+  } else {
+    restore_delaunay(edit mesh, rim, 3)
   }
 }
 
@@ -67,10 +72,14 @@ fn real_count(a: Corner, b: Corner, c: Corner) -> Int {
   Int(a is not none and b is not none and c is not none)
 }
 
-// Replaces the edge's triangle with three that meet at the point, all in one page. Returns where
-// that edge is afterward, with the point as its third corner.
-fn split(edit mesh: Mesh, edge: Edge, point: Point) -> Edge {
-  ab = mesh.make_room(edge)
+// Replaces the edge's triangle with three that meet at the point. Its page needs room for two more.
+fn split(edit mesh: Mesh, ab: Edge, point: Point) {
+  claim if succeeds and mesh.reads_match and can_split(old mesh.records, ab, point) {
+    mesh.records.links_agree() and is_split(old mesh.records, mesh.records, ab, point)
+  }
+
+  claim old mesh.reads_match or not mesh.reads_match
+
   Triangle { a, b, c, bc: across_bc, ca: across_ca, .. } = mesh.triangle(ab)
   mesh.set_corner(ab.previous(), point)
   bc = mesh.add_triangle(ab.page, b, c, point)
@@ -80,11 +89,44 @@ fn split(edit mesh: Mesh, edge: Edge, point: Point) -> Edge {
   mesh.join(ab.next(), bc.previous())
   mesh.join(bc.next(), ca.previous())
   mesh.join(ca.next(), ab.previous())
+  spec was = old mesh.records
+  proof if mesh.reads_match and can_split(was, ab, point) {
+    now = mesh.records
+    prove is_joined(was, ab)
+    prove not same_triangle(across_bc, ab)
+      and not same_triangle(across_ca, ab)
+      and not same_triangle(was.twin(ab), ab)
+    prove not was.has(bc) and not was.has(ca) and not same_triangle(bc, ca)
+    prove now.corners_from(ab) == (a, b, some(point))
+    prove now.corners_from(bc) == (b, c, some(point))
+    prove now.corners_from(ca) == (c, a, some(point))
+    prove now.twin(ab) == was.twin(ab) and now.twin(was.twin(ab)) == ab
+    prove now.twin(bc) == across_bc and now.twin(across_bc) == bc
+    prove now.twin(ca) == across_ca and now.twin(across_ca) == ca
+    prove now.twin(ab.next()) == bc.previous() and now.twin(bc.previous()) == ab.next()
+    prove now.twin(bc.next()) == ca.previous() and now.twin(ca.previous()) == bc.next()
+    prove now.twin(ca.next()) == ab.previous() and now.twin(ab.previous()) == ca.next()
+    prove every edge: Edge {
+      now.has(edge) == (was.has(edge) or same_triangle(edge, bc) or same_triangle(edge, ca))
+    }
+
+    prove every edge: Edge {
+      is_in(edge, (ab, bc, ca)) or now.corner(edge) == was.corner(edge)
+    }
+
+    prove every edge: Edge {
+      is_in(edge, (ab, bc, ca))
+        or edge == across_bc
+        or edge == across_ca
+        or now.twin(edge) == was.twin(edge)
+    }
+
+    split_keeps_links(was, now, ab, bc, ca, point)
+  }
 
   mesh.recent = ab
   mesh.summary.points += 1
   mesh.summary.triangles += 1 + real_count(a, b, c)
-  ab
 }
 
 // Goes once around the new point. `start` is one of the `rim_size` edges that face it.
@@ -122,6 +164,12 @@ pub inline fn needs_flip(a: Corner, b: Corner, left: Corner, right: Corner) -> B
 }
 
 fn force_flip(edit mesh: Mesh, edge: Edge) -> Edge {
+  claim if succeeds and mesh.reads_match and can_flip(old mesh.records, edge) {
+    mesh.records.links_agree() and is_flip(old mesh.records, mesh.records, edge, result)
+  }
+
+  claim old mesh.reads_match or not mesh.reads_match
+
   near = mesh.triangle(edge)
   far = mesh.triangle(near.ab)
   flip(edit mesh, edge, near, far)
@@ -130,13 +178,30 @@ fn force_flip(edit mesh: Mesh, edge: Edge) -> Edge {
 // Turns triangles abc and bad into adc and bcd, in the same two records. `edge` is ab, and the
 // result is ad.
 inline fn flip(edit mesh: Mesh, edge: Edge, near: Triangle, far: Triangle) -> Edge {
+  spec was = old mesh.records
+  spec is_ready =
+    can_flip(was, edge) and near == was.triangle(edge) and far == was.triangle(near.ab)
+  claim if succeeds and is_ready {
+    mesh.records.links_agree() and is_flip(was, mesh.records, edge, result)
+  }
+
+  claim old mesh.reads_match or not mesh.reads_match
+
   (a, b, c, d) = (near.a, near.b, near.c, far.c)
   mesh.summary.triangles += real_count(a, d, c) + real_count(b, c, d)
   mesh.summary.triangles -= real_count(a, b, c) + real_count(b, a, d)
 
   // Either record can take either triangle, so choose what keeps more neighbors in one page.
   twin = near.ab
-  if pull(near.ca, edge, twin) + pull(far.bc, edge, twin)
+  spec patch = (edge, twin, twin)
+  proof if is_ready {
+    prove is_joined(was, edge) and is_joined(was, twin)
+    prove not same_triangle(edge, twin)
+    prove not is_in(near.bc, patch) and not is_in(near.ca, patch)
+    prove not is_in(far.bc, patch) and not is_in(far.ca, patch)
+  }
+
+  ad = if pull(near.ca, edge, twin) + pull(far.bc, edge, twin)
       >= pull(near.bc, edge, twin) + pull(far.ca, edge, twin) {
     mesh.set_corner(edge.next(), d)
     mesh.set_corner(twin.next(), c)
@@ -152,6 +217,27 @@ inline fn flip(edit mesh: Mesh, edge: Edge, near: Triangle, far: Triangle) -> Ed
     mesh.join(edge.previous(), twin.previous())
     twin.next()
   }
+
+  proof if is_ready {
+    now = mesh.records
+    prove is_flip(was, now, edge, ad)
+    prove is_joined(now, edge)
+    prove is_joined(now, twin)
+    prove keeps_rim(was, now, patch, edge)
+    prove keeps_rim(was, now, patch, twin)
+    prove every other: Edge {
+      is_in(other, patch)
+        or other == near.bc
+        or other == near.ca
+        or other == far.bc
+        or other == far.ca
+        or now.twin(other) == was.twin(other)
+    }
+
+    patch_keeps_links(was, now, patch)
+  }
+
+  ad
 }
 
 // Positive if the neighbor is in the first record's page, and negative if it's in the second's.

@@ -6,7 +6,7 @@ import ./page { Damaged, PageNumber }
 import ./page_cache { Capacity, PageCache }
 import ./page_file { Access, PageFile }
 import ./record { Corner, Edge, Slot, damaged, has_slot }
-import ./soundness { Records }
+import ./soundness { Records, same_triangle }
 
 pub data Summary {
   points: Size = 0,
@@ -163,8 +163,28 @@ pub fn Mesh.add_page(edit self) -> PageNumber {
 // Adds a triangle to a page that has room, and returns its edge from `a` to `b`. The caller has to
 // join all three of its edges.
 pub fn Mesh.add_triangle(edit self, number: PageNumber, a: Corner, b: Corner, c: Corner) -> Edge {
+  spec was = old @records
+  claim if succeeds and @reads_match and 1 <= number < was.page_count {
+    not was.has(result)
+      and @records.corners_from(result) == (a, b, c)
+      and @records.has_twins_of(was)
+      and (every edge: Edge {
+        @records.has(edge) == (was.has(edge) or same_triangle(edge, result))
+      })
+      and every edge: Edge {
+        same_triangle(edge, result) or @records.corner(edge) == was.corner(edge)
+      }
+  }
+
+  claim if succeeds { @records.page_count == was.page_count }
+
   used = @used_slots(number)
   slot = Slot.of((~used).trailing_zeros()) else panic("the caller made room")
+  prove not has_slot(used, slot)
+  prove every other: Slot {
+    has_slot(used | (u64(1) << slot), other) == (other == slot or has_slot(used, other))
+  }
+
   edge = Edge { page: number, slot, side: 0 }
   @set_used_slots(number, used | (u64(1) << slot))
   @set_corner(edge, a)

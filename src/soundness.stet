@@ -27,6 +27,8 @@ pub spec fn Records.twin(self, edge: Edge) -> Edge {
   @twins.get(edge) else edge
 }
 
+pub spec fn same_triangle(a: Edge, b: Edge) -> Bool { a.page == b.page and a.slot == b.slot }
+
 // The edge's triangle is in use.
 pub spec fn Records.has(self, edge: Edge) -> Bool {
   1 <= edge.page < @page_count and has_slot(@used_slots(edge.page), edge.slot)
@@ -102,17 +104,20 @@ pub spec fn Records.triangle(self, edge: Edge) -> Triangle {
   }
 }
 
-// Every edge joins two different places. It has a twin that links back to it, and that runs the
-// other way between the same two points, with the same heights.
+// The edge joins two different places. It has a twin that links back to it, and that runs the other
+// way between the same two points, with the same heights.
+pub spec fn Records.is_linked(self, edge: Edge) -> Bool {
+  twin = @twin(edge)
+  @has(twin)
+    and @twin(twin) == edge
+    and @corner(twin) == @corner(edge.next())
+    and @corner(twin.next()) == @corner(edge)
+    and @corner(edge)?.at != @corner(edge.next())?.at
+}
+
 pub spec fn Records.links_agree(self) -> Bool {
   every edge: Edge {
-    if @has(edge) {
-      twin = @twin(edge)
-      @has(twin)
-        and @twin(twin) == edge
-        and @corner(twin) == @corner(edge.next())
-        and @corner(edge)?.at != @corner(edge.next())?.at
-    }
+    if @has(edge) { @is_linked(edge) }
   }
 }
 

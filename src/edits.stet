@@ -1,0 +1,168 @@
+// What a split and a flip do to the records.
+import ./geometry { Point }
+import ./record { Edge }
+import ./soundness { Records, same_triangle }
+
+// The triangle abc has become abp, bcp and cap, where p is the point. Two of those are in records
+// that were free, and every other triangle is as it was.
+pub spec fn is_split(was: Records, now: Records, ab: Edge, point: Point) -> Bool {
+  (a, b, c) = was.corners_from(ab)
+  (bc, ca) = (now.twin(ab.next()).next(), now.twin(ab.previous()).previous())
+  now.corners_from(ab) == (a, b, some(point))
+    and now.corners_from(bc) == (b, c, some(point))
+    and now.corners_from(ca) == (c, a, some(point))
+    and (now.twin(ab), now.twin(bc), now.twin(ca))
+      == (was.twin(ab), was.twin(ab.next()), was.twin(ab.previous()))
+    and not was.has(bc)
+    and not was.has(ca)
+    and (every edge: Edge {
+      now.has(edge) == (was.has(edge) or same_triangle(edge, bc) or same_triangle(edge, ca))
+    })
+    and every edge: Edge {
+      if was.has(edge) and not same_triangle(edge, ab) { now.corner(edge) == was.corner(edge) }
+    }
+}
+
+// The triangles abc and bad have become adc and cdb, in the same two records, and every other
+// triangle is as it was.
+pub spec fn is_flip(was: Records, now: Records, ab: Edge, ad: Edge) -> Bool {
+  (a, b, c) = was.corners_from(ab)
+  ba = was.twin(ab)
+  d = was.corner(ba.previous())
+  cd = now.twin(ad.next())
+  now.corners_from(ad) == (a, d, c)
+    and now.corners_from(cd) == (c, d, b)
+    and ((same_triangle(ad, ab) and same_triangle(cd, ba))
+      or (same_triangle(ad, ba) and same_triangle(cd, ab)))
+    and now.has_slots_of(was)
+    and every edge: Edge {
+      same_triangle(edge, ab) or same_triangle(edge, ba) or now.corner(edge) == was.corner(edge)
+    }
+}
+
+// The triangles on the edge's two sides have different far corners, so a flip makes a real edge.
+pub spec fn can_flip(records: Records, edge: Edge) -> Bool {
+  records.links_agree()
+    and records.has(edge)
+    and records.corner(edge.previous())?.at != records.corner(records.twin(edge).previous())?.at
+}
+
+pub spec fn can_split(records: Records, edge: Edge, point: Point) -> Bool {
+  (a, b, c) = records.corners_from(edge)
+  records.links_agree()
+    and records.has(edge)
+    and a?.at != point.at
+    and b?.at != point.at
+    and c?.at != point.at
+}
+
+// Three edges, which stand for their triangles. One may be repeated.
+pub type Patch = (Edge, Edge, Edge)
+
+pub spec fn is_in(edge: Edge, patch: Patch) -> Bool {
+  same_triangle(edge, patch.0) or same_triangle(edge, patch.1) or same_triangle(edge, patch.2)
+}
+
+// All three of the triangle's links agree.
+pub spec fn is_joined(records: Records, edge: Edge) -> Bool {
+  records.has(edge)
+    and records.is_linked(edge)
+    and records.is_linked(edge.next())
+    and records.is_linked(edge.previous())
+}
+
+// The edge was a neighbor of the patch, and still is.
+pub spec fn stays_on_rim(now: Records, patch: Patch, edge: Edge) -> Bool {
+  is_in(edge, patch) or (is_in(now.twin(edge), patch) and now.twin(now.twin(edge)) == edge)
+}
+
+pub spec fn keeps_rim(was: Records, now: Records, patch: Patch, edge: Edge) -> Bool {
+  if was.has(edge) {
+    stays_on_rim(now, patch, was.twin(edge))
+      and stays_on_rim(now, patch, was.twin(edge.next()))
+      and stays_on_rim(now, patch, was.twin(edge.previous()))
+  }
+}
+
+// After a change to a few triangles, only their links have to be looked at.
+pub proof fn patch_keeps_links(was: Records, now: Records, patch: Patch) {
+  require was.links_agree()
+  require is_joined(now, patch.0), is_joined(now, patch.1), is_joined(now, patch.2)
+  require keeps_rim(was, now, patch, patch.0),
+    keeps_rim(was, now, patch, patch.1),
+    keeps_rim(was, now, patch, patch.2)
+  require every edge: Edge { is_in(edge, patch) or now.has(edge) == was.has(edge) }
+  require every edge: Edge { is_in(edge, patch) or now.corner(edge) == was.corner(edge) }
+  require every edge: Edge {
+    if was.has(edge) and not is_in(edge, patch) and not is_in(was.twin(edge), patch) {
+      now.twin(edge) == was.twin(edge)
+    }
+  }
+
+  claim now.links_agree()
+
+  prove every edge: Edge {
+    if is_in(edge, patch) { now.has(edge) and now.is_linked(edge) }
+  }
+
+  prove every edge: Edge {
+    if is_in(edge, patch) and was.has(edge) { stays_on_rim(now, patch, was.twin(edge)) }
+  }
+
+  prove every edge: Edge {
+    if now.has(edge) { now.is_linked(edge) }
+  } by {
+    if not is_in(edge, patch) {
+      prove was.is_linked(edge)
+      if is_in(was.twin(edge), patch) {
+        prove stays_on_rim(now, patch, edge)
+        prove now.is_linked(now.twin(edge))
+      }
+    }
+  }
+}
+
+spec fn are_twins(records: Records, first: Edge, second: Edge) -> Bool {
+  records.twin(first) == second and records.twin(second) == first
+}
+
+pub proof fn split_keeps_links(
+  was: Records,
+  now: Records,
+  ab: Edge,
+  bc: Edge,
+  ca: Edge,
+  point: Point,
+) {
+  spec abc = was.triangle(ab)
+  spec patch = (ab, bc, ca)
+
+  require can_split(was, ab, point), not was.has(bc), not was.has(ca)
+  require now.corners_from(ab) == (abc.a, abc.b, some(point))
+  require now.corners_from(bc) == (abc.b, abc.c, some(point))
+  require now.corners_from(ca) == (abc.c, abc.a, some(point))
+  require are_twins(now, ab, abc.ab), are_twins(now, bc, abc.bc), are_twins(now, ca, abc.ca)
+  require are_twins(now, ab.next(), bc.previous()),
+    are_twins(now, bc.next(), ca.previous()),
+    are_twins(now, ca.next(), ab.previous())
+  require every edge: Edge {
+    now.has(edge) == (was.has(edge) or same_triangle(edge, bc) or same_triangle(edge, ca))
+  }
+
+  require every edge: Edge { is_in(edge, patch) or now.corner(edge) == was.corner(edge) }
+  require every edge: Edge {
+    is_in(edge, patch) or edge == abc.bc or edge == abc.ca or now.twin(edge) == was.twin(edge)
+  }
+
+  claim now.links_agree() and is_split(was, now, ab, point)
+
+  prove is_joined(was, ab)
+  prove not is_in(abc.ab, patch) and not is_in(abc.bc, patch) and not is_in(abc.ca, patch)
+  prove now.is_linked(ab)
+  prove now.is_linked(bc)
+  prove now.is_linked(ca)
+  prove now.is_linked(ab.next()) and now.is_linked(bc.previous())
+  prove now.is_linked(bc.next()) and now.is_linked(ca.previous())
+  prove now.is_linked(ca.next()) and now.is_linked(ab.previous())
+  patch_keeps_links(was, now, patch)
+}
