@@ -1,7 +1,7 @@
 // What a split and a flip do to the records.
 import ./geometry { Point }
-import ./record { Edge }
-import ./soundness { Records, same_triangle }
+import ./record { Corner, Edge }
+import ./soundness { Records, is_upright, same_triangle, upright_from_any_edge }
 
 // The triangle abc has become abp, bcp and cap, where p is the point. Two of those are in records
 // that were free, and every other triangle is as it was.
@@ -165,4 +165,64 @@ pub proof fn split_keeps_links(
   prove now.is_linked(bc.next()) and now.is_linked(ca.previous())
   prove now.is_linked(ca.next()) and now.is_linked(ab.previous())
   patch_keeps_links(was, now, patch)
+}
+
+pub proof fn flip_keeps_sound(was: Records, now: Records, ab: Edge, ad: Edge) {
+  spec abc = was.triangle(ab)
+  spec d = was.corner(abc.ab.previous())
+
+  require was.is_sound_except(ab), now.links_agree(), is_flip(was, now, ab, ad)
+  require is_upright(abc.a, d, abc.c), is_upright(abc.c, d, abc.b)
+
+  claim now.is_sound()
+
+  upright_from_any_edge(now, ad)
+  upright_from_any_edge(now, now.twin(ad.next()))
+}
+
+pub spec fn touches(records: Records, edge: Edge, corner: Corner) -> Bool {
+  (a, b, c) = records.corners_from(edge)
+  a == corner or b == corner or c == corner
+}
+
+pub spec fn slot_number(edge: Edge) -> Int { edge.page * record.slots_per_page + edge.slot }
+
+// These are different triangles, and each has the hub as a corner.
+pub spec fn is_fan(records: Records, fan: [Edge], hub: Corner) -> Bool {
+  (every edge in fan { records.has(edge) and touches(records, edge, hub) })
+    and every j in 0..fan.size {
+      every i in 0..j { not same_triangle(fan[i], fan[j]) }
+    }
+}
+
+// Flipping an edge that faces the hub brings one more triangle into its fan.
+pub proof fn flip_widens_fan(was: Records, now: Records, ab: Edge, ad: Edge, fan: [Edge]) {
+  spec hub = was.corner(ab.previous())
+
+  require can_flip(was, ab), is_flip(was, now, ab, ad), is_fan(was, fan, hub)
+
+  claim is_fan(now, fan + [was.twin(ab)], hub)
+
+  ba = was.twin(ab)
+  prove is_joined(was, ab)
+  prove not touches(was, ba, hub)
+  prove every edge in fan { not same_triangle(edge, ba) }
+  prove every edge: Edge {
+    if same_triangle(edge, ab) or same_triangle(edge, ba) { touches(now, edge, hub) }
+  }
+
+  prove every edge in fan { now.has(edge) and touches(now, edge, hub) }
+}
+
+pub proof fn fan_fits_in_pages(records: Records, fan: [Edge], hub: Corner) {
+  require is_fan(records, fan, hub), records.page_count >= 1
+
+  claim fan.size <= record.slots_per_page * (records.page_count - 1)
+
+  pigeonhole_in_range(
+    fan,
+    edge => slot_number(edge),
+    record.slots_per_page,
+    record.slots_per_page * records.page_count,
+  )
 }

@@ -1,13 +1,14 @@
 // Adds a point by splitting the triangle that it's in, and flipping edges until the mesh is
 // Delaunay again.
 import ./edits {
-  can_flip, can_split, is_flip, is_in, is_joined, keeps_rim, split_keeps_links, is_split,
-  patch_keeps_links,
+  can_flip, can_split, fan_fits_in_pages, flip_keeps_sound, flip_widens_fan, is_fan, is_flip, is_in,
+  is_joined, keeps_rim, split_keeps_links, is_split, patch_keeps_links,
 }
-import ./geometry { Point, should_flip, turn }
+import ./geometry { Point, flip_does_not_fold, should_flip, turn }
 import ./mesh { Mesh, Triangle }
+import ./page { Damaged }
 import ./record { Corner, Edge, damaged }
-import ./soundness { same_triangle }
+import ./soundness { is_upright, same_triangle }
 import ./walk { locate }
 
 // Adds the point, or sets the height of the one that's already at its location.
@@ -131,30 +132,76 @@ fn split(edit mesh: Mesh, ab: Edge, point: Point) {
 
 // Goes once around the new point. `start` is one of the `rim_size` edges that face it.
 //
-// Each flip gives the point one more neighbor, and none takes one away. So there are fewer flips
-// than points, and only a damaged mesh can reach the limit.
+// Each flip brings one more triangle into the fan around the point, and none takes one away. So
+// there are fewer flips than slots, and only a damaged mesh can reach the limit.
 fn restore_delaunay(edit mesh: Mesh, start: Edge, rim_size: Int) {
+  spec was = old mesh.records
+  spec hub = was.corner(start.previous())
+  spec is_ready = was.is_sound() and was.has(start) and 1 <= rim_size <= 4
+  claim if mesh.reads_match and is_ready { endless_flips never called }
+  claim if succeeds and mesh.reads_match and is_ready { mesh.records.is_sound() }
+  claim old mesh.reads_match or not mesh.reads_match
+
   var edge = start, unchecked = rim_size
-  for _ in 0..2 * mesh.step_limit() {
+  spec var fan: List<Edge> = []
+  for steps in 0..2 * mesh.step_limit() {
+    invariant mesh.records.page_count == was.page_count
+    invariant if mesh.reads_match and is_ready {
+      mesh.records.is_sound()
+        and mesh.records.has(edge)
+        and mesh.records.corner(edge.previous()) == hub
+        and is_fan(mesh.records, fan, hub)
+        and 1 <= unchecked == rim_size + 2 * fan.size - steps
+    }
+
+    spec before = mesh.records
     near = mesh.triangle(edge)
     far = mesh.triangle(near.ab)
     if needs_flip(near.a, near.b, near.c, far.c) {
+      spec flipped = edge
+      proof if mesh.reads_match and is_ready {
+        prove before.is_linked(edge) and before.is_upright(edge) and before.is_upright(near.ab)
+        prove can_flip(before, edge)
+      }
+
       edge = flip(edit mesh, edge, near, far)
+      proof if mesh.reads_match and is_ready {
+        flip_keeps_sound(before, mesh.records, flipped, edge)
+        flip_widens_fan(before, mesh.records, flipped, edge, fan)
+      }
+
+      spec fan = fan + [near.ab]
       unchecked += 1
     } else {
       unchecked -= 1
       if unchecked == 0 { return }
+      proof if mesh.reads_match and is_ready { prove before.is_linked(edge.next()) }
       edge = near.bc.next()
     }
   }
 
-  fail damaged(start, "starts flips that never end")
+  proof if mesh.reads_match and is_ready { fan_fits_in_pages(mesh.records, fan, hub) }
+  fail endless_flips(start)
 }
+
+fn endless_flips(start: Edge) -> Damaged { damaged(start, "starts flips that never end") }
 
 // The edge runs from `a` to `b`, and `left` and `right` are the far corners on its two sides. An
 // edge to infinity is flipped where the boundary has a dent, which fills the dent with a triangle.
 pub inline fn needs_flip(a: Corner, b: Corner, left: Corner, right: Corner) -> Bool {
+  // Such a flip folds nothing, at the boundary or inside it.
+  claim if result and is_upright(a, b, left) and is_upright(b, a, right) {
+    left?.at != right?.at and is_upright(a, right, left) and is_upright(left, right, b)
+  }
+
   (some(on_left), some(on_right)) = (left, right) else return false
+  proof if (a, b) is (some(from), some(to))
+      and is_upright(a, b, left)
+      and is_upright(b, a, right)
+      and should_flip(from.at, to.at, on_left.at, on_right.at) {
+    flip_does_not_fold(from.at, to.at, on_left.at, on_right.at)
+  }
+
   match (a, b) {
     (some(from), some(to)) => should_flip(from.at, to.at, on_left.at, on_right.at)
     (some(from), none) => turn(from.at, on_right.at, on_left.at) > 0
@@ -186,6 +233,8 @@ inline fn flip(edit mesh: Mesh, edge: Edge, near: Triangle, far: Triangle) -> Ed
   }
 
   claim old mesh.reads_match or not mesh.reads_match
+
+  claim if succeeds { mesh.records.page_count == was.page_count }
 
   (a, b, c, d) = (near.a, near.b, near.c, far.c)
   mesh.summary.triangles += real_count(a, d, c) + real_count(b, c, d)

@@ -52,9 +52,12 @@ pub fn Mesh.commit(take self) { (take @pages).commit(bytes.encode(@summary)) }
 // The number of pages, including the header. Triangles are in the rest.
 pub fn Mesh.page_count(self) -> Int { @pages.page_count }
 
-// A sound mesh has fewer triangles than this, with its ghosts, so no walk or loop in one is as
-// long.
-pub fn Mesh.step_limit(self) -> Int { 2 * @summary.points }
+// The pages have room for fewer triangles than this, so no walk or loop in a sound mesh is as long.
+pub fn Mesh.step_limit(self) -> Int {
+  claim result == record.slots_per_page * @records.page_count
+
+  record.slots_per_page * @pages.page_count
+}
 
 pub fn Mesh.pages_read(self) -> Size { @pages.pages_read }
 

@@ -134,6 +134,23 @@ pub spec fn Records.is_upright(self, edge: Edge) -> Bool {
   is_upright(@corner(edge), @corner(edge.next()), @corner(edge.previous()))
 }
 
+// The edge's own triangle may be flat, as one is between a split and the flip that takes it away.
+pub spec fn Records.is_sound_except(self, flat: Edge) -> Bool {
+  @links_agree() and every edge: Edge {
+    if @has(edge) and not same_triangle(edge, flat) { @is_upright(edge) }
+  }
+}
+
+pub proof fn upright_from_any_edge(records: Records, first: Edge) {
+  require records.is_upright(first)
+
+  claim every edge: Edge {
+    if same_triangle(edge, first) { records.is_upright(edge) }
+  }
+
+  prove records.is_upright(first.next()) and records.is_upright(first.previous())
+}
+
 // The links agree, and no triangle is folded over or flat.
 pub spec fn Records.is_sound(self) -> Bool {
   @links_agree() and every edge: Edge {
