@@ -1,5 +1,5 @@
 // What a split and a flip do to the records.
-import ./geometry { Point }
+import ./geometry { Point, place_on_edge }
 import ./record { Corner, Edge }
 import ./soundness { Records, is_upright, same_triangle, upright_from_any_edge }
 
@@ -225,4 +225,117 @@ pub proof fn fan_fits_in_pages(records: Records, fan: [Edge], hub: Corner) {
     record.slots_per_page,
     record.slots_per_page * records.page_count,
   )
+}
+
+pub proof fn split_keeps_sound(was: Records, now: Records, ab: Edge, point: Point) {
+  spec abc = was.triangle(ab)
+
+  require was.is_sound(), now.links_agree(), is_split(was, now, ab, point)
+  require is_upright(abc.b, abc.c, point), is_upright(abc.c, abc.a, point)
+
+  claim now.is_sound_except(ab)
+  claim if is_upright(abc.a, abc.b, point) { now.is_sound() }
+
+  upright_from_any_edge(now, now.twin(ab.next()).next())
+  upright_from_any_edge(now, now.twin(ab.previous()).previous())
+  if is_upright(abc.a, abc.b, point) { upright_from_any_edge(now, ab) }
+}
+
+// A point on an edge makes two upright triangles of the one beside it.
+pub proof fn halves_are_upright(a: Corner, b: Corner, c: Corner, point: Point) {
+  require is_upright(a, b, c), is_on_edge(a, b, point)
+
+  claim is_upright(b, c, point) and is_upright(c, a, point) and c?.at != point.at
+
+  if (a, b, c) is (some(p), some(q), some(r)) { place_on_edge(p.at, q.at, r.at, point.at) }
+}
+
+pub spec fn is_on_edge(a: Corner, b: Corner, point: Point) -> Bool {
+  (a, b) is (some(from), some(to)) and geometry.is_between(from.at, to.at, point.at)
+}
+
+// For a ghost, this is being in front of its edge of the boundary.
+pub spec fn is_inside(a: Corner, b: Corner, c: Corner, point: Point) -> Bool {
+  a is not none
+    and b is not none
+    and is_upright(a, b, point)
+    and is_upright(b, c, point)
+    and is_upright(c, a, point)
+}
+
+// No link or triangle changes, and nor does any corner but those at the point's location.
+pub spec fn only_sets_height(was: Records, now: Records, point: Point) -> Bool {
+  now.has_slots_of(was) and now.has_twins_of(was) and every edge: Edge {
+    now.corner(edge) == was.corner(edge)
+      or (now.corner(edge) == point and was.corner(edge)?.at == point.at)
+  }
+}
+
+// The copies of the point from `start` up to `spoke` have their new height, so neighbors can only
+// disagree at the two ends of that run.
+pub spec fn is_part_way_round(
+  was: Records,
+  now: Records,
+  start: Edge,
+  spoke: Edge,
+  point: Point,
+) -> Bool {
+  only_sets_height(was, now, point)
+    and was.has(spoke)
+    and was.corner(spoke)?.at == point.at
+    and (spoke == start
+      or (now.corner(start) == point and now.corner(was.twin(spoke).next()) == point))
+    and every edge: Edge {
+      if was.has(edge) and edge != start and edge != spoke {
+        now.corner(was.twin(edge).next()) == now.corner(edge)
+      }
+    }
+}
+
+pub proof fn step_round(
+  was: Records,
+  before: Records,
+  now: Records,
+  start: Edge,
+  spoke: Edge,
+  point: Point,
+) {
+  spec next = was.twin(spoke.previous())
+
+  require was.is_sound(), was.has(start), is_part_way_round(was, before, start, spoke, point)
+  require identical(now, before.with_corner(spoke, point))
+
+  claim is_part_way_round(was, now, start, next, point) and now.corner(start) == point
+  claim if next == start { now.is_sound() }
+
+  prove was.is_linked(spoke.previous())
+  prove was.twin(next).next() == spoke
+  prove every edge: Edge {
+    if was.has(edge) and was.twin(edge).next() == spoke { edge == next }
+  }
+
+  prove is_part_way_round(was, now, start, next, point)
+  if next == start { same_heights_are_sound(was, now, point) }
+}
+
+proof fn same_heights_are_sound(was: Records, now: Records, point: Point) {
+  require was.is_sound(), only_sets_height(was, now, point)
+  require every edge: Edge {
+    if was.has(edge) { now.corner(was.twin(edge).next()) == now.corner(edge) }
+  }
+
+  claim now.is_sound()
+
+  prove every edge: Edge { now.corner(edge)?.at == was.corner(edge)?.at }
+  prove every edge: Edge {
+    if now.has(edge) { now.is_linked(edge) }
+  } by {
+    prove was.is_linked(edge) and was.is_linked(was.twin(edge))
+  }
+
+  prove every edge: Edge {
+    if now.has(edge) { now.is_upright(edge) }
+  } by {
+    prove was.is_upright(edge)
+  }
 }

@@ -1,18 +1,24 @@
 // Adds a point by splitting the triangle that it's in, and flipping edges until the mesh is
 // Delaunay again.
 import ./edits {
-  can_flip, can_split, fan_fits_in_pages, flip_keeps_sound, flip_widens_fan, is_fan, is_flip, is_in,
-  is_joined, keeps_rim, split_keeps_links, is_split, patch_keeps_links,
+  can_flip, can_split, fan_fits_in_pages, flip_keeps_sound, flip_widens_fan, is_fan,
+  halves_are_upright, is_inside, is_on_edge, is_part_way_round, only_sets_height, step_round,
+  split_keeps_sound, is_flip, is_in, is_joined, keeps_rim, split_keeps_links, is_split,
+  patch_keeps_links,
 }
 import ./geometry { Point, flip_does_not_fold, should_flip, turn }
 import ./mesh { Mesh, Triangle }
 import ./page { Damaged }
 import ./record { Corner, Edge, damaged }
-import ./soundness { is_upright, same_triangle }
+import ./soundness { is_upright, same_triangle, upright_from_any_edge }
 import ./walk { locate }
 
 // Adds the point, or sets the height of the one that's already at its location.
 pub fn insert(edit mesh: Mesh, point: Point) {
+  spec was = old mesh.records
+  claim if succeeds and mesh.reads_match and was.is_sound() { mesh.records.is_sound() }
+  claim if mesh.reads_match and was.is_sound() { endless_flips never called }
+
   if mesh.summary.points < 2 {
     insert_without_edges(edit mesh, point)
     return
@@ -25,20 +31,90 @@ pub fn insert(edit mesh: Mesh, point: Point) {
   }
 
   rim = mesh.make_room(position.edge())
-  split(edit mesh, rim, point)
-  if position is :on_edge(_) {
-    // The split leaves a triangle with no area along that edge, and the flip takes it away.
-    new_rim = force_flip(edit mesh, rim)
-    restore_delaunay(edit mesh, new_rim, 4)
-  } else if position is :beyond_end(_) {
-    // Here it's the edge from the point back past the end of the line that has to go.
-    _ = force_flip(edit mesh, rim.previous())
-  } else {
-    restore_delaunay(edit mesh, rim, 3)
+  match position {
+    :on_edge(_) => insert_on_edge(edit mesh, rim, point)
+    :beyond_end(_) => extend_line(edit mesh, rim, point)
+    else => insert_in_triangle(edit mesh, rim, point)
+  }
+}
+
+// The triangle may be a ghost.
+fn insert_in_triangle(edit mesh: Mesh, ab: Edge, point: Point) {
+  spec was = old mesh.records
+  spec abc = was.triangle(ab)
+  spec is_ready = was.is_sound() and was.has(ab) and is_inside(abc.a, abc.b, abc.c, point)
+  claim if succeeds and mesh.reads_match and is_ready { mesh.records.is_sound() }
+  claim if mesh.reads_match and is_ready { endless_flips never called }
+  claim old mesh.reads_match or not mesh.reads_match
+
+  split(edit mesh, ab, point)
+  proof if mesh.reads_match and is_ready {
+    prove can_split(was, ab, point)
+    split_keeps_sound(was, mesh.records, ab, point)
+  }
+
+  restore_delaunay(edit mesh, ab, 3)
+}
+
+// The split leaves a triangle with no area along the edge, and the flip takes it away.
+fn insert_on_edge(edit mesh: Mesh, ab: Edge, point: Point) {
+  spec was = old mesh.records
+  spec abc = was.triangle(ab)
+  spec is_ready = was.is_sound() and was.has(ab) and is_on_edge(abc.a, abc.b, point)
+  claim if succeeds and mesh.reads_match and is_ready { mesh.records.is_sound() }
+  claim if mesh.reads_match and is_ready { endless_flips never called }
+  claim old mesh.reads_match or not mesh.reads_match
+
+  split(edit mesh, ab, point)
+  spec flat = mesh.records
+  proof if mesh.reads_match and is_ready {
+    d = was.corner(abc.ab.previous())
+    prove was.is_linked(ab) and was.is_upright(ab) and was.is_upright(abc.ab)
+    halves_are_upright(abc.a, abc.b, abc.c, point)
+    halves_are_upright(abc.b, abc.a, d, point)
+    prove can_split(was, ab, point)
+    split_keeps_sound(was, flat, ab, point)
+    prove not same_triangle(abc.ab, ab)
+    prove flat.corner(abc.ab.previous()) == d
+    prove can_flip(flat, ab)
+  }
+
+  rim = force_flip(edit mesh, ab)
+  proof if mesh.reads_match and is_ready { flip_keeps_sound(flat, mesh.records, ab, rim) }
+  restore_delaunay(edit mesh, rim, 4)
+}
+
+// Here it's the edge from the point back past the end of the line that has to go.
+fn extend_line(edit mesh: Mesh, ab: Edge, point: Point) {
+  spec was = old mesh.records
+  spec abc = was.triangle(ab)
+  spec is_ready = was.is_sound()
+    and was.has(ab)
+    and abc.c is none
+    and abc.b is some(end)
+    and is_on_edge(abc.a, point, end)
+  claim if succeeds and mesh.reads_match and is_ready { mesh.records.is_sound() }
+  claim old mesh.reads_match or not mesh.reads_match
+
+  split(edit mesh, ab, point)
+  spec flat = mesh.records
+  proof if mesh.reads_match and is_ready {
+    prove can_split(was, ab, point)
+    split_keeps_sound(was, flat, ab, point)
+    prove flat.is_sound_except(ab.previous()) and can_flip(flat, ab.previous())
+  }
+
+  _rim = force_flip(edit mesh, ab.previous())
+  proof if mesh.reads_match and is_ready {
+    flip_keeps_sound(flat, mesh.records, ab.previous(), _rim)
   }
 }
 
 fn insert_without_edges(edit mesh: Mesh, point: Point) {
+  spec was = old mesh.records
+  claim if succeeds and mesh.reads_match and was.is_sound() { mesh.records.is_sound() }
+  claim old mesh.reads_match or not mesh.reads_match
+
   if mesh.summary.only_point is some(first) and first.at != point.at {
     page = mesh.add_page()
     left = mesh.add_triangle(page, first, point, none)
@@ -46,6 +122,30 @@ fn insert_without_edges(edit mesh: Mesh, point: Point) {
     mesh.join(left, right)
     mesh.join(left.next(), right.previous())
     mesh.join(left.previous(), right.next())
+    proof if mesh.reads_match and was.is_sound() {
+      now = mesh.records
+      prove not was.has(left) and not was.has(right) and not same_triangle(left, right)
+      prove now.corners_from(left) == (some(first), some(point), none)
+      prove now.corners_from(right) == (some(point), some(first), none)
+      prove every edge: Edge {
+        now.has(edge) == (was.has(edge) or is_in(edge, (left, right, right)))
+      }
+
+      prove every edge: Edge {
+        is_in(edge, (left, right, right)) or now.corner(edge) == was.corner(edge)
+      }
+
+      prove every edge: Edge {
+        is_in(edge, (left, right, right)) or now.twin(edge) == was.twin(edge)
+      }
+
+      prove is_joined(now, left)
+      prove is_joined(now, right)
+      patch_keeps_links(was, now, (left, right, right))
+      upright_from_any_edge(now, left)
+      upright_from_any_edge(now, right)
+    }
+
     mesh.summary.only_point = none
     mesh.summary.points = 2
   } else {
@@ -56,12 +156,32 @@ fn insert_without_edges(edit mesh: Mesh, point: Point) {
 
 // Every triangle around a point has its own copy of it.
 fn set_height(edit mesh: Mesh, start: Edge, point: Point) {
+  spec was = old mesh.records
+  spec is_ready = was.is_sound() and was.has(start) and was.corner(start)?.at == point.at
+  claim if succeeds and mesh.reads_match and is_ready {
+    mesh.records.is_sound()
+      and mesh.records.corner(start) == point
+      and only_sets_height(was, mesh.records, point)
+  }
+
+  claim mesh.summary == old mesh.summary
+  claim old mesh.reads_match or not mesh.reads_match
+
   if mesh.corner(start) == point { return }
 
   var spoke = start
   for _ in 0..mesh.step_limit() {
+    invariant if mesh.reads_match and is_ready {
+      is_part_way_round(was, mesh.records, start, spoke, point)
+    }
+
+    spec (before, done) = (mesh.records, spoke)
     mesh.set_corner(spoke, point)
     spoke = mesh.twin(spoke.previous())
+    proof if mesh.reads_match and is_ready {
+      step_round(was, before, mesh.records, start, done, point)
+    }
+
     if spoke == start { return }
   }
 
