@@ -37,6 +37,7 @@ pub proof fn cut_keeps_sound(cut: Cut, was: Records, now: Records) {
   require was.is_sound(), cut.leads(was, now)
 
   claim now.is_sound()
+  claim now.has_points_of(was)
 }
 
 // The leaving edges among the page's first `count` have been copied, and their twins follow them.

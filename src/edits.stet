@@ -1,7 +1,7 @@
 // What a split and a flip do to the records.
 import ./geometry { Point, place_on_edge }
 import ./record { Corner, Edge }
-import ./soundness { Records, is_upright, same_triangle, upright_from_any_edge }
+import ./soundness { Records, adds_point, is_upright, same_triangle, upright_from_any_edge }
 
 // The triangle abc has become abp, bcp and cap, where p is the point. Two of those are in records
 // that were free, and every other triangle is as it was.
@@ -171,11 +171,13 @@ pub proof fn flip_keeps_sound(was: Records, now: Records, ab: Edge, ad: Edge) {
   spec abc = was.triangle(ab)
   spec d = was.corner(abc.ab.previous())
 
-  require was.is_sound_except(ab), now.links_agree(), is_flip(was, now, ab, ad)
+  require was.is_sound_except(ab), was.has(ab), now.links_agree(), is_flip(was, now, ab, ad)
   require is_upright(abc.a, d, abc.c), is_upright(abc.c, d, abc.b)
 
   claim now.is_sound()
+  claim now.has_points_of(was)
 
+  flip_keeps_points(was, now, ab, ad)
   upright_from_any_edge(now, ad)
   upright_from_any_edge(now, now.twin(ad.next()))
 }
@@ -230,12 +232,14 @@ pub proof fn fan_fits_in_pages(records: Records, fan: [Edge], hub: Corner) {
 pub proof fn split_keeps_sound(was: Records, now: Records, ab: Edge, point: Point) {
   spec abc = was.triangle(ab)
 
-  require was.is_sound(), now.links_agree(), is_split(was, now, ab, point)
+  require was.is_sound(), was.has(ab), now.links_agree(), is_split(was, now, ab, point)
   require is_upright(abc.b, abc.c, point), is_upright(abc.c, abc.a, point)
 
   claim now.is_sound_except(ab)
   claim if is_upright(abc.a, abc.b, point) { now.is_sound() }
+  claim adds_point(was, now, point)
 
+  split_adds_point(was, now, ab, point)
   upright_from_any_edge(now, now.twin(ab.next()).next())
   upright_from_any_edge(now, now.twin(ab.previous()).previous())
   if is_upright(abc.a, abc.b, point) { upright_from_any_edge(now, ab) }
@@ -337,5 +341,55 @@ proof fn same_heights_are_sound(was: Records, now: Records, point: Point) {
     if now.has(edge) { now.is_upright(edge) }
   } by {
     prove was.is_upright(edge)
+  }
+}
+
+proof fn flip_keeps_points(was: Records, now: Records, ab: Edge, ad: Edge) {
+  require was.links_agree(), was.has(ab), is_flip(was, now, ab, ad)
+
+  claim now.has_points_of(was)
+
+  (ba, cd) = (was.twin(ab), now.twin(ad.next()))
+  prove was.is_linked(ab)
+  corners_are_points(was, ab)
+  corners_are_points(was, ba)
+  corners_are_points(now, ad)
+  corners_are_points(now, cd)
+  prove every edge: Edge {
+    if was.has(edge) and was.corner(edge) is some(point) { now.has_point(point) }
+  }
+
+  prove every edge: Edge {
+    if now.has(edge) and now.corner(edge) is some(point) { was.has_point(point) }
+  }
+}
+
+proof fn split_adds_point(was: Records, now: Records, ab: Edge, point: Point) {
+  require was.has(ab), is_split(was, now, ab, point)
+
+  claim adds_point(was, now, point)
+
+  corners_are_points(was, ab)
+  corners_are_points(now, ab)
+  corners_are_points(now, now.twin(ab.next()).next())
+  corners_are_points(now, now.twin(ab.previous()).previous())
+  prove every edge: Edge {
+    if was.has(edge) and was.corner(edge) is some(other) { now.has_point(other) }
+  }
+
+  prove every edge: Edge {
+    if now.has(edge) and now.corner(edge) is some(other) { other == point or was.has_point(other) }
+  }
+}
+
+proof fn corners_are_points(records: Records, first: Edge) {
+  require records.has(first)
+
+  claim every edge: Edge {
+    if same_triangle(edge, first) { touches(records, first, records.corner(edge)) }
+  }
+
+  claim every point: Point {
+    if touches(records, first, point) { records.has_point(point) }
   }
 }

@@ -10,7 +10,7 @@ import ./geometry { Point, flip_does_not_fold, should_flip, turn }
 import ./mesh { Mesh, Triangle }
 import ./page { Damaged }
 import ./record { Corner, Edge, damaged }
-import ./soundness { is_upright, same_triangle, upright_from_any_edge }
+import ./soundness { adds_point, is_upright, same_triangle, upright_from_any_edge }
 import ./walk { locate }
 
 // Adds the point, or sets the height of the one that's already at its location.
@@ -18,6 +18,14 @@ pub fn insert(edit mesh: Mesh, point: Point) {
   spec was = old mesh.records
   claim if succeeds and mesh.reads_match and was.is_sound() { mesh.records.is_sound() }
   claim if mesh.reads_match and was.is_sound() { endless_flips never called }
+  claim if succeeds and mesh.reads_match and was.is_sound() and old mesh.summary.points >= 2 {
+    adds_point(was, mesh.records, point)
+  }
+
+  // If the walk finds a point there already, only that one's height changes.
+  claim if succeeds and mesh.reads_match and was.is_sound() and locate returned :at_point(_) {
+    only_sets_height(was, mesh.records, point) and mesh.summary == old mesh.summary
+  }
 
   if mesh.summary.points < 2 {
     insert_without_edges(edit mesh, point)
@@ -43,7 +51,10 @@ fn insert_in_triangle(edit mesh: Mesh, ab: Edge, point: Point) {
   spec was = old mesh.records
   spec abc = was.triangle(ab)
   spec is_ready = was.is_sound() and was.has(ab) and is_inside(abc.a, abc.b, abc.c, point)
-  claim if succeeds and mesh.reads_match and is_ready { mesh.records.is_sound() }
+  claim if succeeds and mesh.reads_match and is_ready {
+    mesh.records.is_sound() and adds_point(was, mesh.records, point)
+  }
+
   claim if mesh.reads_match and is_ready { endless_flips never called }
   claim old mesh.reads_match or not mesh.reads_match
 
@@ -61,7 +72,10 @@ fn insert_on_edge(edit mesh: Mesh, ab: Edge, point: Point) {
   spec was = old mesh.records
   spec abc = was.triangle(ab)
   spec is_ready = was.is_sound() and was.has(ab) and is_on_edge(abc.a, abc.b, point)
-  claim if succeeds and mesh.reads_match and is_ready { mesh.records.is_sound() }
+  claim if succeeds and mesh.reads_match and is_ready {
+    mesh.records.is_sound() and adds_point(was, mesh.records, point)
+  }
+
   claim if mesh.reads_match and is_ready { endless_flips never called }
   claim old mesh.reads_match or not mesh.reads_match
 
@@ -93,7 +107,10 @@ fn extend_line(edit mesh: Mesh, ab: Edge, point: Point) {
     and abc.c is none
     and abc.b is some(end)
     and is_on_edge(abc.a, point, end)
-  claim if succeeds and mesh.reads_match and is_ready { mesh.records.is_sound() }
+  claim if succeeds and mesh.reads_match and is_ready {
+    mesh.records.is_sound() and adds_point(was, mesh.records, point)
+  }
+
   claim old mesh.reads_match or not mesh.reads_match
 
   split(edit mesh, ab, point)
@@ -160,7 +177,7 @@ fn set_height(edit mesh: Mesh, start: Edge, point: Point) {
   spec is_ready = was.is_sound() and was.has(start) and was.corner(start)?.at == point.at
   claim if succeeds and mesh.reads_match and is_ready {
     mesh.records.is_sound()
-      and mesh.records.corner(start) == point
+      and adds_point(was, mesh.records, point)
       and only_sets_height(was, mesh.records, point)
   }
 
@@ -259,7 +276,10 @@ fn restore_delaunay(edit mesh: Mesh, start: Edge, rim_size: Int) {
   spec hub = was.corner(start.previous())
   spec is_ready = was.is_sound() and was.has(start) and 1 <= rim_size <= 4
   claim if mesh.reads_match and is_ready { endless_flips never called }
-  claim if succeeds and mesh.reads_match and is_ready { mesh.records.is_sound() }
+  claim if succeeds and mesh.reads_match and is_ready {
+    mesh.records.is_sound() and mesh.records.has_points_of(was)
+  }
+
   claim old mesh.reads_match or not mesh.reads_match
 
   var edge = start, unchecked = rim_size
@@ -268,6 +288,7 @@ fn restore_delaunay(edit mesh: Mesh, start: Edge, rim_size: Int) {
     invariant mesh.records.page_count == was.page_count
     invariant if mesh.reads_match and is_ready {
       mesh.records.is_sound()
+        and mesh.records.has_points_of(was)
         and mesh.records.has(edge)
         and mesh.records.corner(edge.previous()) == hub
         and is_fan(mesh.records, fan, hub)

@@ -217,6 +217,7 @@ pub fn Mesh.make_room(edit self, edge: Edge) -> Edge {
   spec was = old @records
   claim if succeeds and @reads_match and was.is_sound() and was.has(edge) {
     @records.is_sound()
+      and @records.has_points_of(was)
       and @records.has(result)
       and @records.corners_from(result) == was.corners_from(edge)
       and (identical(@records, was) or any cut: Cut { cut.leads(was, @records) })

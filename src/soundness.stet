@@ -1,5 +1,5 @@
 // What a mesh's records hold, as proofs see it, and the rules that they have to keep.
-import ./geometry { double_area }
+import ./geometry { Point, double_area }
 import ./mesh { Triangle }
 import ./page { PageNumber }
 import ./record { Corner, Edge, has_slot }
@@ -155,5 +155,20 @@ pub proof fn upright_from_any_edge(records: Records, first: Edge) {
 pub spec fn Records.is_sound(self) -> Bool {
   @links_agree() and every edge: Edge {
     if @has(edge) { @is_upright(edge) }
+  }
+}
+
+pub spec fn Records.has_point(self, point: Point) -> Bool {
+  any edge: Edge { @has(edge) and @corner(edge) == point }
+}
+
+pub spec fn Records.has_points_of(self, other: Records) -> Bool {
+  every point: Point { @has_point(point) == other.has_point(point) }
+}
+
+// The point is stored, and at any other location no point has come, gone or changed its height.
+pub spec fn adds_point(was: Records, now: Records, point: Point) -> Bool {
+  now.has_point(point) and every other: Point {
+    other.at == point.at or now.has_point(other) == was.has_point(other)
   }
 }
