@@ -92,6 +92,9 @@ fn add(model: cli.File, input: cli.FileOrDash?, memory: Memory) {
   claim before Sorter.new(_, bytes) { bytes == memory.bytes / 2 }
   claim before Mesh.open(_, _, pages) { pages == memory.bytes / 2 / page_size }
 
+  // It only says that it's done once the change is committed.
+  claim before Console.print(_) { page_file.settle returned _ }
+
   page_file.require_model(model.path())
   half = memory.bytes / 2
   var sorter = Sorter.new(model.path(), half), line_number = 0
@@ -128,6 +131,9 @@ fn run(options: Options) {
   // Whatever the command, neither the cache nor the sorter is given more than --memory.
   claim before PageCache.new(_, pages) { pages * page_size <= options.memory.bytes }
   claim before Sorter.new(_, bytes) { bytes <= options.memory.bytes }
+
+  // Only `insert`, which is proved to keep the mesh sound, writes a record.
+  claim never uses PageCache.change except [insert]
 
   memory = options.memory
   match options.command {

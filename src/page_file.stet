@@ -168,6 +168,8 @@ pub fn PageFile.root(self) -> [u8] { @header.root }
 pub fn PageFile.read(self, edit page: Page) { read_page(@file, edit page) }
 
 fn read_page(file: io.File, edit page: Page) {
+  claim if succeeds { sealed_number(page.bytes) == old page.number }
+
   size = file.read_at(page.number * page_size, edit page.bytes)
   if size < page_size or sealed_number(page.bytes) != page.number {
     fail Damaged { problem: "page {page.number} is unreadable" }

@@ -158,6 +158,13 @@ pub spec fn Records.is_sound(self) -> Bool {
   }
 }
 
+// A new model has only its header.
+pub proof fn new_model_is_sound(records: Records) {
+  require records.page_count == 1
+
+  claim records.is_sound()
+}
+
 pub spec fn Records.has_point(self, point: Point) -> Bool {
   any edge: Edge { @has(edge) and @corner(edge) == point }
 }
