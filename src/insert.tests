@@ -43,6 +43,22 @@ fn enlarged(p: Point) -> Point {
   point(p.at.x * spacing - max_coordinate, p.at.y * spacing - max_coordinate + 5, p.height)
 }
 
+test "links that go round in a circle are reported as damage, and don't hang an insertion" {
+  var built = mesh_of([point(0, 0), point(8, 0), point(0, 8)])
+  start = locate(edit built, point(0, 0).at).edge()
+  if each(false, true) {
+    // The second spoke around the origin leads to itself.
+    spoke = built.twin(start.previous())
+    built.join(spoke.previous(), spoke)
+    expect insert(edit built, point(0, 0, 5)) fails Damaged { problem }
+      and problem.ends_with("is in a ring that never closes")
+  } else {
+    built.join(start.next(), start.next())
+    expect insert(edit built, point(9, 9)) fails Damaged { problem }
+      and problem.ends_with("starts a walk that never ends")
+  }
+}
+
 test "most neighbors share a page, even if the points come in no order" {
   var built = mesh_of(scattered(2, 5000, 1_000_000), 1000), links = 0, local_links = 0
   for page in 1..built.page_count() {

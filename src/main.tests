@@ -131,6 +131,21 @@ test "a damaged page is reported, and isn't built on" with scenarios {
   })
 }
 
+test "a journal that can't be read is reported, and is kept" with scenarios {
+  with_model(pyramid, () => {
+    simulate(replay: "crash(Disk.write_at, 4)", () => {
+      _ = run_command("add m", input: "4 4 4\n")
+    })
+
+    var journal = read_file_bytes("m/terrain.journal") else panic("the add was cut short")
+    journal[3] ^= 1
+    write_file("m/terrain.journal", journal)
+    expect run_command("height m 4 4")
+      == refusal(4, "the model is damaged: the journal's first page is unreadable")
+    expect read_file_bytes("m/terrain.journal") == journal
+  })
+}
+
 fn survey_text(seed: Int, count: Size) -> Text {
   scattered(seed, count, 100).map(point => "{point_text(point)}\n").join("")
 }
