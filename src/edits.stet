@@ -106,10 +106,6 @@ pub proof fn patch_keeps_links(was: Records, now: Records, patch: Patch) {
   }
 
   prove every edge: Edge {
-    if is_in(edge, patch) and was.has(edge) { stays_on_rim(now, patch, was.twin(edge)) }
-  }
-
-  prove every edge: Edge {
     if now.has(edge) { now.is_linked(edge) }
   } by {
     if not is_in(edge, patch) {
@@ -207,8 +203,6 @@ pub proof fn flip_widens_fan(was: Records, now: Records, ab: Edge, ad: Edge, fan
 
   ba = was.twin(ab)
   prove is_joined(was, ab)
-  prove not touches(was, ba, hub)
-  prove every edge in fan { not same_triangle(edge, ba) }
   prove every edge: Edge {
     if same_triangle(edge, ab) or same_triangle(edge, ba) { touches(now, edge, hub) }
   }
@@ -242,7 +236,6 @@ pub proof fn split_keeps_sound(was: Records, now: Records, ab: Edge, point: Poin
   split_adds_point(was, now, ab, point)
   upright_from_any_edge(now, now.twin(ab.next()).next())
   upright_from_any_edge(now, now.twin(ab.previous()).previous())
-  if is_upright(abc.a, abc.b, point) { upright_from_any_edge(now, ab) }
 }
 
 // A point on an edge makes two upright triangles of the one beside it.
@@ -318,7 +311,6 @@ pub proof fn step_round(
     if was.has(edge) and was.twin(edge).next() == spoke { edge == next }
   }
 
-  prove is_part_way_round(was, now, start, next, point)
   if next == start { same_heights_are_sound(was, now, point) }
 }
 
@@ -329,19 +321,6 @@ proof fn same_heights_are_sound(was: Records, now: Records, point: Point) {
   }
 
   claim now.is_sound()
-
-  prove every edge: Edge { now.corner(edge)?.at == was.corner(edge)?.at }
-  prove every edge: Edge {
-    if now.has(edge) { now.is_linked(edge) }
-  } by {
-    prove was.is_linked(edge) and was.is_linked(was.twin(edge))
-  }
-
-  prove every edge: Edge {
-    if now.has(edge) { now.is_upright(edge) }
-  } by {
-    prove was.is_upright(edge)
-  }
 }
 
 proof fn flip_keeps_points(was: Records, now: Records, ab: Edge, ad: Edge) {
@@ -373,13 +352,6 @@ proof fn split_adds_point(was: Records, now: Records, ab: Edge, point: Point) {
   corners_are_points(now, ab)
   corners_are_points(now, now.twin(ab.next()).next())
   corners_are_points(now, now.twin(ab.previous()).previous())
-  prove every edge: Edge {
-    if was.has(edge) and was.corner(edge) is some(other) { now.has_point(other) }
-  }
-
-  prove every edge: Edge {
-    if now.has(edge) and now.corner(edge) is some(other) { other == point or was.has_point(other) }
-  }
 }
 
 proof fn corners_are_points(records: Records, first: Edge) {

@@ -100,6 +100,7 @@ pub proof fn middle_is_between(a: Location, at: Location, b: Location) {
 
   claim is_between(a, b, at)
 
+  // From each end, `at` lies in the direction of the other end.
   order_gives_direction(a, b, at)
   order_gives_direction(b, a, at)
 }
@@ -110,9 +111,7 @@ proof fn order_gives_direction(a: Location, b: Location, at: Location) {
 
   claim along(a, b, at) > 0
 
-  prove square(a, b) > 0
   prove along(a, b, at) * (b.x - a.x) == (at.x - a.x) * square(a, b)
-  prove along(a, b, at) * (b.y - a.y) == (at.y - a.y) * square(a, b)
 }
 
 // Lift each location onto the bowl z = x² + y². A point is inside a triangle's circle just when

@@ -59,10 +59,7 @@ fn insert_in_triangle(edit mesh: Mesh, ab: Edge, point: Point) {
   claim old mesh.reads_match or not mesh.reads_match
 
   split(edit mesh, ab, point)
-  proof if mesh.reads_match and is_ready {
-    prove can_split(was, ab, point)
-    split_keeps_sound(was, mesh.records, ab, point)
-  }
+  proof if mesh.reads_match and is_ready { split_keeps_sound(was, mesh.records, ab, point) }
 
   restore_delaunay(edit mesh, ab, 3)
 }
@@ -84,13 +81,13 @@ fn insert_on_edge(edit mesh: Mesh, ab: Edge, point: Point) {
   proof if mesh.reads_match and is_ready {
     d = was.corner(abc.ab.previous())
     prove was.is_linked(ab) and was.is_upright(ab) and was.is_upright(abc.ab)
+
+    // The split halves this triangle, and the flip halves the one across the edge.
     halves_are_upright(abc.a, abc.b, abc.c, point)
     halves_are_upright(abc.b, abc.a, d, point)
     prove can_split(was, ab, point)
     split_keeps_sound(was, flat, ab, point)
-    prove not same_triangle(abc.ab, ab)
     prove flat.corner(abc.ab.previous()) == d
-    prove can_flip(flat, ab)
   }
 
   rim = force_flip(edit mesh, ab)
@@ -115,11 +112,7 @@ fn extend_line(edit mesh: Mesh, ab: Edge, point: Point) {
 
   split(edit mesh, ab, point)
   spec flat = mesh.records
-  proof if mesh.reads_match and is_ready {
-    prove can_split(was, ab, point)
-    split_keeps_sound(was, flat, ab, point)
-    prove flat.is_sound_except(ab.previous()) and can_flip(flat, ab.previous())
-  }
+  proof if mesh.reads_match and is_ready { split_keeps_sound(was, flat, ab, point) }
 
   _rim = force_flip(edit mesh, ab.previous())
   proof if mesh.reads_match and is_ready {
@@ -146,14 +139,6 @@ fn insert_without_edges(edit mesh: Mesh, point: Point) {
       prove now.corners_from(right) == (some(point), some(first), none)
       prove every edge: Edge {
         now.has(edge) == (was.has(edge) or is_in(edge, (left, right, right)))
-      }
-
-      prove every edge: Edge {
-        is_in(edge, (left, right, right)) or now.corner(edge) == was.corner(edge)
-      }
-
-      prove every edge: Edge {
-        is_in(edge, (left, right, right)) or now.twin(edge) == was.twin(edge)
       }
 
       prove is_joined(now, left)
@@ -236,28 +221,8 @@ fn split(edit mesh: Mesh, ab: Edge, point: Point) {
       and not same_triangle(was.twin(ab), ab)
     prove not was.has(bc) and not was.has(ca) and not same_triangle(bc, ca)
     prove now.corners_from(ab) == (a, b, some(point))
-    prove now.corners_from(bc) == (b, c, some(point))
-    prove now.corners_from(ca) == (c, a, some(point))
     prove now.twin(ab) == was.twin(ab) and now.twin(was.twin(ab)) == ab
-    prove now.twin(bc) == across_bc and now.twin(across_bc) == bc
-    prove now.twin(ca) == across_ca and now.twin(across_ca) == ca
     prove now.twin(ab.next()) == bc.previous() and now.twin(bc.previous()) == ab.next()
-    prove now.twin(bc.next()) == ca.previous() and now.twin(ca.previous()) == bc.next()
-    prove now.twin(ca.next()) == ab.previous() and now.twin(ab.previous()) == ca.next()
-    prove every edge: Edge {
-      now.has(edge) == (was.has(edge) or same_triangle(edge, bc) or same_triangle(edge, ca))
-    }
-
-    prove every edge: Edge {
-      is_in(edge, (ab, bc, ca)) or now.corner(edge) == was.corner(edge)
-    }
-
-    prove every edge: Edge {
-      is_in(edge, (ab, bc, ca))
-        or edge == across_bc
-        or edge == across_ca
-        or now.twin(edge) == was.twin(edge)
-    }
 
     split_keeps_links(was, now, ab, bc, ca, point)
   }
@@ -285,7 +250,6 @@ fn restore_delaunay(edit mesh: Mesh, start: Edge, rim_size: Int) {
   var edge = start, unchecked = rim_size
   spec var fan: List<Edge> = []
   for steps in 0..2 * mesh.step_limit() {
-    invariant mesh.records.page_count == was.page_count
     invariant if mesh.reads_match and is_ready {
       mesh.records.is_sound()
         and mesh.records.has_points_of(was)
@@ -415,14 +379,6 @@ inline fn flip(edit mesh: Mesh, edge: Edge, near: Triangle, far: Triangle) -> Ed
     prove is_joined(now, twin)
     prove keeps_rim(was, now, patch, edge)
     prove keeps_rim(was, now, patch, twin)
-    prove every other: Edge {
-      is_in(other, patch)
-        or other == near.bc
-        or other == near.ca
-        or other == far.bc
-        or other == far.ca
-        or now.twin(other) == was.twin(other)
-    }
 
     patch_keeps_links(was, now, patch)
   }

@@ -102,7 +102,6 @@ pub proof fn edge_meets_plane(height: Int, a: Point, b: Point, c: Point, at: Loc
   claim is_plane_height(height, a, b, c, at)
 
   (length, area) = (square(a.at, b.at), double_area(a.at, b.at, c.at))
-  prove length == along(a.at, b.at, at) + along(b.at, a.at, at)
   same_fraction(height, edge_sum(a, b, at), length, plane_sum(a, b, c, at), area)
 }
 

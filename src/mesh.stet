@@ -183,10 +183,6 @@ pub fn Mesh.add_triangle(edit self, number: PageNumber, a: Corner, b: Corner, c:
 
   used = @used_slots(number)
   slot = Slot.of((~used).trailing_zeros()) else panic("the caller made room")
-  prove not has_slot(used, slot)
-  prove every other: Slot {
-    has_slot(used | (u64(1) << slot), other) == (other == slot or has_slot(used, other))
-  }
 
   edge = Edge { page: number, slot, side: 0 }
   @set_used_slots(number, used | (u64(1) << slot))

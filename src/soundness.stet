@@ -147,8 +147,6 @@ pub proof fn upright_from_any_edge(records: Records, first: Edge) {
   claim every edge: Edge {
     if same_triangle(edge, first) { records.is_upright(edge) }
   }
-
-  prove records.is_upright(first.next()) and records.is_upright(first.previous())
 }
 
 // The links agree, and no triangle is folded over or flat.

@@ -143,7 +143,6 @@ fn walk_across(edit mesh: Mesh, start: Edge, target: Location) -> Position {
     }
 
     proof if mesh.reads_match and mesh.records.is_sound() {
-      prove mesh.records.is_upright(edge)
       if from_ab == 0 { place_on_edge(a, b, c, target) }
       if from_bc == 0 { place_on_edge(b, c, a, target) }
       if from_ca == 0 { place_on_edge(c, a, b, target) }
@@ -195,6 +194,7 @@ fn walk_along_line(edit mesh: Mesh, start: Edge, target: Location) -> Position {
       proof if a != b { middle_is_between(a, target, b) }
       return :on_edge(edge)
     } else if ghost.bc.next() == ghost.ab {
+      // The target is past `b`, so `b` is the one in the middle.
       proof if a != b { middle_is_between(a, b, target) }
       return :beyond_end(edge)
     } else {
