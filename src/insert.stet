@@ -1,10 +1,9 @@
 // Adds a point by splitting the triangle that it's in, and flipping edges until the mesh is
 // Delaunay again.
 import ./edits {
-  can_flip, can_split, fan_fits_in_pages, flip_keeps_sound, flip_widens_fan, is_fan,
-  halves_are_upright, is_inside, is_on_edge, is_part_way_round, only_sets_height, step_round,
-  split_keeps_sound, is_flip, is_in, is_joined, keeps_rim, split_keeps_links, is_split,
-  patch_keeps_links,
+  can_flip, can_split, fan_fits_in_pages, flip_keeps_sound, flip_widens_fan, halves_are_upright,
+  is_fan, is_flip, is_in, is_inside, is_joined, is_on_edge, is_part_way_round, is_split, keeps_rim,
+  only_sets_height, patch_keeps_links, split_keeps_links, split_keeps_sound, step_round,
 }
 import ./geometry { Point, flip_does_not_fold, should_flip, turn }
 import ./mesh { Mesh, Triangle }
