@@ -122,7 +122,7 @@ inline fn Mesh.note_read(edit self, matches: ProofOnly<Bool>) {
   @reads_match = proof_only(@reads_match and matches)
 }
 
-pub fn Mesh.set_corner(edit self, edge: Edge, corner: Corner) {
+pub inline fn Mesh.set_corner(edit self, edge: Edge, corner: Corner) {
   claim if succeeds {
     identical(@records, (old @records).with_corner(edge, corner))
   }
@@ -136,7 +136,7 @@ inline fn Mesh.set_twin(edit self, edge: Edge, twin: Edge) {
   @records = proof_only(@records.with_twin(edge, twin))
 }
 
-fn Mesh.set_used_slots(edit self, number: PageNumber, used: u64) {
+inline fn Mesh.set_used_slots(edit self, number: PageNumber, used: u64) {
   claim if succeeds { identical(@records, (old @records).with_slots(number, used)) }
 
   @pages.change(number, (edit page) => record.set_used_slots(edit page, used))
