@@ -13,7 +13,7 @@
 4. Surveying a location again changes its height, and adds no point.
 5. After any kill, power cut or disk failure, I have the surface from before the `add` or the one from after it. If it said that it was done, I have the one from after.
 6. A reported height is the height of the surface at that place, and never comes from a damaged page.
-7. I can work with a model, or a survey, that's far larger than my memory.
+7. I can work with a model, or a survey, that's far larger than my memory, and a command holds about as much as `--memory` says.
 
 ## Other rules
 - x and y are within 1,000,000,000 m of zero, and a height within 1,000,000 m. A model can grow to 16 TiB.
