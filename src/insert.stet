@@ -379,6 +379,16 @@ inline fn flip(edit mesh: Mesh, edge: Edge, near: Triangle, far: Triangle) -> Ed
     prove keeps_rim(was, now, patch, edge)
     prove keeps_rim(was, now, patch, twin)
 
+    // Outside the two triangles, only their four neighbors' links can have changed.
+    prove every other: Edge {
+      is_in(other, patch)
+        or other == near.bc
+        or other == near.ca
+        or other == far.bc
+        or other == far.ca
+        or now.twin(other) == was.twin(other)
+    }
+
     patch_keeps_links(was, now, patch)
   }
 
