@@ -83,6 +83,13 @@ test "a section has a row at each break, or at each step" with scenarios {
   })
 }
 
+// The middle of the west side is 0.4 mm inside the straight line between its ends.
+test "a step that lands on a surveyed point has that point's height" with scenarios {
+  with_model("0 0 2\n0.001 100 2\n0.001 60 10\n50 50 10\n", () => {
+    expect output("section m -9.999 60 0.001 60 --step 1") == "10.000 0.001 60.000 10.000\n"
+  })
+}
+
 test "a survey with a bad line adds nothing" with scenarios {
   with_model(pyramid, () => {
     before = output("triangles m")
