@@ -3,6 +3,7 @@ import server/scenarios {
   CommandResult, check_all_or_nothing, check_concurrent, read_file_bytes, run_command, write_file,
 }
 import ./fixtures { scattered }
+import ./plain { GridPoint, on_grid }
 
 const pyramid = "0 0 10\n10 0 10\n10 10 10\n0 10 10\n5 5 20\n"
 
@@ -87,6 +88,41 @@ test "a section has a row at each break, or at each step" with scenarios {
 test "a step that lands on a surveyed point has that point's height" with scenarios {
   with_model("0 0 2\n0.001 100 2\n0.001 60 10\n50 50 10\n", () => {
     expect output("section m -9.999 60 0.001 60 --step 1") == "10.000 0.001 60.000 10.000\n"
+  })
+}
+
+// This reaches a little beyond a grid whose spacing is 3.
+type Near = Int where -2 <= it <= 17
+type ShortStep = Int where 1 <= it <= 5
+
+// The rows that a section prints, in millimetres.
+fn printed_rows(command: Str) -> List<(Int, geometry.Point)> {
+  result = run_command(command)
+  expect result.exit_code == 0 or result == refusal(1, "that's outside the surveyed area")
+  result.stdout.lines().map(line => {
+    numbers = line.words().map(word => (Metres.read(word) else panic("it's a length")).units)
+    (numbers[0], plain.point(numbers[1], numbers[2], numbers[3]))
+  })
+}
+
+// The whole survey is 15 mm wide, so the ground is steep and every rounding shows.
+test "every step in the surveyed area has a row, with the height of the place that it names" (
+  grid: List<GridPoint>,
+  from: (Near, Near),
+  to: (Near, Near),
+  step: ShortStep,
+) with scenarios {
+  points = on_grid(grid, 3)
+  with_model(points.map(point => "{point_text(point)}\n").join(""), () => {
+    command = "section m {metres(from.0)} {metres(from.1)} {metres(to.0)} {metres(to.1)}"
+    breaks = printed_rows(command).map(row => row.0)
+    rows = printed_rows("{command} --step {metres(step)}")
+    expect rows.map(row => row.0) == List
+      .filled_by(30, index => index * step)
+      .filter(at => breaks.any(first => first <= at) and breaks.any(last => at <= last))
+    for (_, point) in rows {
+      if plain.height(points, point.at) is some(height) { expect point.height == height }
+    }
   })
 }
 
