@@ -21,9 +21,9 @@
 - If a survey repeats a location, its last height counts. Each repeat is counted as "updated", even if the height is the same.
 - An `add` that fails or is killed at its very end may still have happened. Running it again is safe.
 - While all the points are on one line, there are no triangles, and there are heights only on that line, between its ends.
-- Heights and crossings are rounded to the millimetre, with a half going to the even one. A row's distance is measured to its rounded location.
+- Heights and crossings are rounded to the millimetre, with a half going to the even one. A crossing's height is that of the exact place where the line meets the edge, and its distance is measured to its rounded location. So at a cliff, two rows can have one location and different heights.
 - A section leaves out what's outside the surveyed area, but its distances still count from X1 Y1. It fails only if all of the line is outside.
-- With `--step`, there are rows only at multiples of the step, so the line's end may have none. Their heights are read off the straight lines between the rounded rows of the plain section, so on steep ground they can differ slightly from `height`'s.
+- With `--step`, there are rows only at multiples of the step, so the line's end may have none. Each has the height that `height` gives for its printed location. If rounding puts that just outside the surface, as it can along the boundary, the height is read off the straight line between the plain section's rows.
 - `points` and `triangles` print in the order that they're stored.
 - Commands that read share a model. An `add` reads its whole survey, then waits until it has the model alone, and the others wait for it.
 - The first command after a kill needs to be able to write the model's folder, even if it only reads. Until then the journal is part of the model, so copy the whole folder.

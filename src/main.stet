@@ -10,7 +10,7 @@ import ./mesh { Mesh }
 import ./page { Damaged, page_size }
 import ./page_cache { ModelFull, PageCache }
 import ./page_file { FolderProblem }
-import ./profile { Profile }
+import ./profile
 import ./scan
 import ./section { Line }
 import ./sorter { Sorter }
@@ -119,12 +119,13 @@ fn add(model: cli.File, input: cli.FileOrDash?, memory: Memory) {
 }
 
 fn print_section(edit terrain: Mesh, line: Line, step: StepMetres?) {
-  var profile = Profile.new(line, step.map(length => length.units))
-  io.with_stdout(print => section.each_break(edit terrain, line, point => {
-    profile.add(point, row => print("{metres(row.distance)} {point_text(row.point)}\n"))
-  }))
+  io.with_stdout(print => {
+    meets_surface = profile.each_row(edit terrain, line, step.map(length => length.units), row => {
+      print("{metres(row.distance)} {point_text(row.point)}\n")
+    })
 
-  if profile.latest is none { fail Outside {} }
+    if not meets_surface { fail Outside {} }
+  })
 }
 
 fn run(options: Options) {

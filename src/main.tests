@@ -91,6 +91,13 @@ test "a step that lands on a surveyed point has that point's height" with scenar
   })
 }
 
+test "steps along the boundary have rows, even where they round to just outside it" with scenarios {
+  with_model("0 0 0\n3 1 9\n0 1 0\n", () => {
+    expect run_command("height m 0.949 0.316").exit_code == 1
+    expect output("section m 0 0 3 1 --step 1").lines()[1] == "1.000 0.949 0.316 2.846"
+  })
+}
+
 // This reaches a little beyond a grid whose spacing is 3.
 type Near = Int where -2 <= it <= 17
 type ShortStep = Int where 1 <= it <= 5

@@ -1,7 +1,11 @@
 // Turns a cross section into rows for a surveyor, each with its distance along the line.
+import io
 import ./geometry { Location, Point, square, squared_distance }
 import ./interpolate { between }
+import ./mesh { Mesh }
+import ./page { Damaged }
 import ./section { Line }
+import ./surface { height_at }
 
 const max_distance = 3 * geometry.max_coordinate
 
@@ -9,6 +13,30 @@ pub type Distance = Int where 0 <= it <= max_distance
 pub type Step = Int where it >= 1
 
 pub data Row { distance: Distance, point: Point }
+
+// Calls `emit` with each row of the section. Returns false if all of the line is outside the
+// surface.
+pub fn each_row<E>(
+  edit mesh: Mesh,
+  line: Line,
+  step: Step?,
+  emit: fn(Row) fails E | Damaged | io.Error,
+) -> Bool {
+  var profile = Profile.new(line, step)
+  section.each_break(edit mesh, line, (edit surface, point) => {
+    profile.add(point, row => emit(if step is none { row } else { measured(edit surface, row) }))
+  })
+
+  profile.latest is not none
+}
+
+// A step's height is looked up, since the surface can rise by metres within the millimetre that the
+// breaks are rounded to. The estimate stays only where rounding put the step just off the surface.
+fn measured(edit mesh: Mesh, estimate: Row) -> Row {
+  at = estimate.point.at
+  height = height_at(edit mesh, at) else return estimate
+  Row { ..estimate, point: Point { at, height } }
+}
 
 // The distance to the nearest millimetre.
 fn distance(a: Location, b: Location) -> Distance {
@@ -31,13 +59,13 @@ fn distance(a: Location, b: Location) -> Distance {
 }
 
 // With no step, each break of the section is a row. With one, the rows are at its multiples, and
-// their heights are read off the straight lines between the breaks.
-pub type Profile { line: Line, step: Step?, pub readonly latest: Row? = none }
+// their heights are estimates, from the straight lines between the breaks.
+type Profile { line: Line, step: Step?, latest: Row? = none }
 
-pub fn Profile.new(line: Line, step: Step?) -> Profile { Profile { line, step } }
+fn Profile.new(line: Line, step: Step?) -> Profile { Profile { line, step } }
 
 // Takes the section's next break, and passes on the rows up to it.
-pub fn Profile.add<E>(edit self, point: Point, emit: fn(Row) fails E) {
+fn Profile.add<E>(edit self, point: Point, emit: fn(Row) fails E) {
   row = Row { distance: distance(@line.from, point.at), point }
   previous = replace(edit @latest, row)
   step = @step else {

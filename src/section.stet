@@ -30,22 +30,35 @@ type Stop =
   | crossing(Edge)  // it leaves this edge's triangle, between the edge's ends
 
 // Calls `visit` with the line's two ends, and with each corner and edge that it meets in between,
-// in order. Whatever is outside the surface is left out.
-pub fn each_break<E>(edit mesh: Mesh, line: Line, visit: fn(Point) fails E | Damaged | io.Error) {
-  if height_at(edit mesh, line.from) is some(height) { visit(Point { at: line.from, height }) }
+// in order. Whatever is outside the surface is left out. `visit` may read the mesh.
+pub fn each_break<E>(
+  edit mesh: Mesh,
+  line: Line,
+  visit: fn(edit Mesh, Point) fails E | Damaged | io.Error,
+) {
+  if height_at(edit mesh, line.from) is some(height) {
+    visit(edit mesh, Point { at: line.from, height })
+  }
+
   if line.from == line.to { return }
 
   if mesh.summary.points >= 2 {
     follow(edit mesh, line, visit)
   } else if mesh.summary.only_point is some(point) and line.passes_through(point) {
-    visit(point)
+    visit(edit mesh, point)
   }
 
-  if height_at(edit mesh, line.to) is some(height) { visit(Point { at: line.to, height }) }
+  if height_at(edit mesh, line.to) is some(height) {
+    visit(edit mesh, Point { at: line.to, height })
+  }
 }
 
 // Visits what's strictly between the line's ends.
-fn follow<E>(edit mesh: Mesh, line: Line, visit: fn(Point) fails E | Damaged | io.Error) {
+fn follow<E>(
+  edit mesh: Mesh,
+  line: Line,
+  visit: fn(edit Mesh, Point) fails E | Damaged | io.Error,
+) {
   var next = first_stop(edit mesh, line)
   for _ in 0..2 * mesh.step_limit() {
     match next else return {
@@ -53,7 +66,7 @@ fn follow<E>(edit mesh: Mesh, line: Line, visit: fn(Point) fails E | Damaged | i
         mesh.recent = edge
         point = finite(mesh.corner(edge), edge)
         if not line.reaches_first(point.at, line.to) { return }
-        if line.reaches_first(line.from, point.at) { visit(point) }
+        if line.reaches_first(line.from, point.at) { visit(edit mesh, point) }
         next = leave_corner(edit mesh, line, edge)
       }
       :crossing(edge) => {
@@ -62,7 +75,7 @@ fn follow<E>(edit mesh: Mesh, line: Line, visit: fn(Point) fails E | Damaged | i
         (right, left) = (finite(triangle.a, edge), finite(triangle.b, edge))
         if turn(right.at, left.at, line.to) >= 0 { return }
         if turn(right.at, left.at, line.from) > 0 {
-          visit(point_between(right, -line.side(right), left, line.side(left)))
+          visit(edit mesh, point_between(right, -line.side(right), left, line.side(left)))
         }
 
         next = cross_triangle(edit mesh, line, triangle.ab)

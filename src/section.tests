@@ -9,7 +9,7 @@ type Near = Int where -2 <= it <= 12
 
 fn breaks(edit built: Mesh, from: Location, to: Location) -> List<Point> {
   var found = List<Point>()
-  each_break(edit built, Line { from, to }, point => found.push(point))
+  each_break(edit built, Line { from, to }, (edit _, point) => found.push(point))
   found
 }
 
