@@ -155,6 +155,13 @@ test "a line that doesn't end is refused before it fills the memory" with scenar
   })
 }
 
+test "a survey whose lines end with carriage returns isn't taken for one comment" with scenarios {
+  with_model(pyramid, () => {
+    expect run_command("add m", input: "# x,y,height\r1,1,1\r2,2,2\r")
+      == refusal(2, "line 1: a line has to end with a line feed, and not a carriage return alone")
+  })
+}
+
 test "mistakes in a command are reported" with scenarios {
   with_model(pyramid, () => {
     expect run_command("create m") == refusal(2, "that folder already has a model")
