@@ -162,6 +162,37 @@ test "a survey whose lines end with carriage returns isn't taken for one comment
   })
 }
 
+type Content = surveyed | comment | blank
+
+table Ending | characters: Str {
+  unix       | "\n"
+  windows    | "\r\n"
+  macintosh  | "\r"
+}
+
+test "however its lines end, a survey is refused or every point in it is added" (
+  lines: List<(Content, Ending)>,
+) with scenarios {
+  var text = ""
+  for index, (content, ending) in lines {
+    text.add(match content {
+      :surveyed => "{index} 0 1"
+      :comment => "# a note"
+      :blank => ""
+    })
+
+    text.add(ending.characters)
+  }
+
+  with_model("", () => {
+    result = run_command("add m", input: text)
+    is_refused = result.exit_code == 2 and lines.any(line => line.1 == :macintosh)
+    expect is_refused
+      or result
+        == CommandResult { stdout: "{lines.count(line => line.0 == :surveyed)} added, 0 updated\n" }
+  })
+}
+
 test "mistakes in a command are reported" with scenarios {
   with_model(pyramid, () => {
     expect run_command("create m") == refusal(2, "that folder already has a model")
