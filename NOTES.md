@@ -17,7 +17,7 @@
 
 ## Other rules
 - x and y are within 1,000,000,000 m of zero, and a height within 1,000,000 m. A model can grow to 16 TiB.
-- One bad line refuses the whole survey, and the message gives its number. A header row has to start with `#`. A line can be up to 64 KiB long, with its line feed.
+- One bad line refuses the whole survey, and the message gives its number. A header row has to start with `#`. A line can be up to 64 KiB long, with its line feed. A carriage return in the middle of a line is refused, even in a comment.
 - If a survey repeats a location, its last height counts. Each repeat is counted as "updated", even if the height is the same.
 - An `add` that fails or is killed at its very end may still have happened. Running it again is safe.
 - While all the points are on one line, there are no triangles, and there are heights only on that line, between its ends.

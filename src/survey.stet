@@ -12,11 +12,15 @@ pub table Mistake  | message: LogLine {
   coordinate_range | "x and y have to be within 1,000,000,000 m of zero"
   height_range     | "a height has to be within 1,000,000 m of zero"
   too_long         | "a line has to end with a line feed, within 64 KiB"
+  carriage_return  | "a line has to end with a line feed, and not a carriage return alone"
 }
 
 // Reads "x y height" or "x,y,height". Returns none for a blank line, or one that starts with #.
 pub fn parse_line(line: [u8]) -> Point? {
   text = line.trim()
+
+  // What follows one looks like a line of its own, so it mustn't be skipped as part of a comment.
+  if text.has('\r') { fail Mistake.carriage_return }
   if text.is_empty() or text.starts_with("#") { return none }
 
   // A line has one kind of separator, so that a decimal comma is never taken for one.
