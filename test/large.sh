@@ -45,6 +45,17 @@ terrain create banks
 expect "$(terrain add banks transects)" "200000 added, 0 updated"
 terrain check banks
 
+# A base station beside a transect is a corner of every triangle, and is measured again and again.
+awk 'BEGIN {
+  for (i = 0; i < 400000; i++) {
+    print i, 0, 1
+    if (i % 4 == 0) print 500, 300, i
+  }
+}' > revisits
+terrain create base
+expect "$(timeout 60 "$PROGRAM" add base revisits)" "400001 added, 99999 updated"
+expect "$(terrain height base 500 300)" 399996.000
+
 # A survey whose lines end with carriage returns alone is one long line.
 tr '\n' '\r' < grid > one_line
 expect "$(terrain add banks one_line 2>&1)" \
