@@ -12,7 +12,7 @@ fn expect_sorted(survey: [Point], run_length: Int) {
   for point in survey { sorter.add(point) }
   expect sorter.count == survey.size
   sorter.drain(point => drained.push(point))
-  expect drained == survey.sorted_by(point => rank(point.at))
+  expect drained == plain.distinct_points(survey).sorted_by(point => rank(point.at))
   expect io.list_names("scratch").is_empty()
 }
 
@@ -23,7 +23,9 @@ test "points come out by rank, however many runs there are" (
   expect_sorted(survey, run_length)
 }
 
-test "repeats of a location stay in the order they came" (
+// Inserting a repeat costs as much as the point has neighbors. With each location once, that adds
+// up to no more than the size of the mesh, whatever its shape.
+test "each location comes out once, with its last height" (
   survey: List<GridPoint>,
   run_length: RunLength,
 ) {
