@@ -1,6 +1,5 @@
 // Puts any number of points in order of rank, within a fixed amount of memory. What doesn't fit
-// goes to an unnamed file as sorted runs, which are then merged. Equal ranks keep the order they
-// came in.
+// goes to an unnamed file as sorted runs, which are then merged.
 import file_changes
 import io
 import ./geometry { Location, Point }
@@ -59,7 +58,19 @@ fn Sorter.spill(edit self) {
   @pending.clear()
 }
 
+// Calls `visit` once for each location, with the last height that it was given.
 pub fn Sorter.drain<E>(take self, visit: fn(Point) fails E | io.Error) {
+  var held: Point? = none
+  @each_in_order(point => {
+    if held is some(previous) and previous.at != point.at { visit(previous) }
+    held = point
+  })
+
+  if held is some(last) { visit(last) }
+}
+
+// Repeats of a location come together, in the order they were added.
+fn Sorter.each_in_order<E>(take self, visit: fn(Point) fails E | io.Error) {
   if @file is none {
     @sort_pending()
     for entry in @pending { visit(entry.point) }
