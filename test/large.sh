@@ -61,5 +61,13 @@ tr '\n' '\r' < grid > one_line
 expect "$(terrain add banks one_line 2>&1)" \
   "terrain: line 1: a line has to end with a line feed, within 64 KiB"
 
+# The least memory is enough to sort a survey of any length. The program itself takes about 2M.
+awk 'BEGIN { for (i = 0; i < 3000000; i++) print i % 5, int(i / 5) % 5, i % 1000 }' > gauges
+terrain create pond
+expect "$(env time -q -o peak -f %M "$PROGRAM" --memory 8K add pond gauges)" \
+  "25 added, 2999975 updated"
+expect "$(terrain height pond 4 4)" 999.000
+[ "$(cat peak)" -le 6144 ] || { echo "add took $(cat peak) KiB with --memory 8K"; exit 1; }
+
 # No command took twice its 8M. With the default of 128M, `add` and `check` take over 70M.
 awk '$1 > 16 * 1024 { print $2 " took " $1 " KiB"; over = 1 } END { exit over || NR == 0 }' peaks
