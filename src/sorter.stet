@@ -90,7 +90,14 @@ data Candidate { rank: Rank, run: Int, point: Point }
 
 fn comes_first(a: Candidate, b: Candidate) -> Bool { (a.rank, a.run) < (b.rank, b.run) }
 
+// How many runs can be merged in the memory that sorts `room` points. Keeping a place in a run
+// costs less than sorting two points.
+fn max_runs(room: Int) -> Int { max(2, room / 2) }
+
 fn merge<E>(file: io.File, count: Size, run_length: Int, visit: fn(Point) fails E | io.Error) {
+  // However long the survey is, the merge fits in the sorter's memory.
+  proved require count <= max_runs(run_length) * run_length
+
   var runs = List.filled_by(count.ceil_div(run_length), index => Run {
     at: index * run_length * stored_size,
     end: min((index + 1) * run_length, count) * stored_size,
