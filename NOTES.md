@@ -28,4 +28,4 @@
 - Commands that read share a model. An `add` reads its whole survey, then waits until it has the model alone, and the others wait for it.
 - The first command after a kill needs to be able to write the model's folder, even if it only reads. Until then the journal is part of the model, so copy the whole folder.
 - A damaged page, or a lost journal, is reported and isn't repaired. Output that was printed before the damage was reached is right, but incomplete.
-- Sorting a large survey takes 20 bytes for each point in the model's folder, until the `add` ends.
+- Sorting a large survey takes 20 bytes for each point in the model's folder, until the `add` ends. It takes 40 for a while if `--memory` is so small that the sort needs several passes.

@@ -79,7 +79,32 @@ fn Sorter.each_in_order<E>(take self, visit: fn(Point) fails E | io.Error) {
 
   @spill()
   @pending = []
-  merge(@file else panic("a run was spilled"), @count, @run_length, visit)
+  var file = @file.take() else panic("a run was spilled"), length: Int = @run_length
+  while @count > max_runs(@run_length) * length {
+    file = @lengthen_runs(file, length)
+    length = max_runs(@run_length) * length
+  }
+
+  merge(file, 0, @count, length, @run_length, visit)
+}
+
+// Merges runs of `length` points into a new file, as many at a time as there's room for.
+fn Sorter.lengthen_runs(self, file: io.File, length: Int) -> io.File {
+  merged = file_changes.create_unnamed(@folder)
+  merged_length = max_runs(@run_length) * length
+  var buffer = List<u8>()
+  for start in 0..@count by merged_length {
+    merge(file, start, min(start + merged_length, @count), length, @run_length, point => {
+      encode(point, edit buffer)
+      if buffer.size == write_size {
+        merged.add(buffer)
+        buffer.clear()
+      }
+    })
+  }
+
+  merged.add(buffer)
+  merged
 }
 
 // The part of a run that's still to be merged: first `buffer` from `used` on, and then the file
@@ -94,17 +119,25 @@ fn comes_first(a: Candidate, b: Candidate) -> Bool { (a.rank, a.run) < (b.rank, 
 // costs less than sorting two points.
 fn max_runs(room: Int) -> Int { max(2, room / 2) }
 
-fn merge<E>(file: io.File, count: Size, run_length: Int, visit: fn(Point) fails E | io.Error) {
+// Merges the file's points from `start` to `end`, which are in runs of `length`.
+fn merge<E>(
+  file: io.File,
+  start: Int,
+  end: Int,
+  length: Int,
+  room: Int,
+  visit: fn(Point) fails E | io.Error,
+) {
   // However long the survey is, the merge fits in the sorter's memory.
-  proved require count <= max_runs(run_length) * run_length
+  proved require end - start <= max_runs(room) * length
 
-  var runs = List.filled_by(count.ceil_div(run_length), index => Run {
-    at: index * run_length * stored_size,
-    end: min((index + 1) * run_length, count) * stored_size,
+  var runs = List.filled_by((end - start).ceil_div(length), index => Run {
+    at: (start + index * length) * stored_size,
+    end: min(start + (index + 1) * length, end) * stored_size,
   })
 
-  // Together the buffers hold about as many points as one run.
-  read_size = run_length.ceil_div(runs.size) * stored_size
+  // Together the buffers hold about `room` points.
+  read_size = room.ceil_div(runs.size) * stored_size
   var heads = Heap<Candidate>()
   for index in 0..runs.size {
     point = runs[index].next(file, read_size) else panic("no run is empty")

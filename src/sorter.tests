@@ -32,6 +32,11 @@ test "each location comes out once, with its last height" (
   expect_sorted(on_grid(survey), run_length)
 }
 
+test "runs that are too many to merge at once are merged in stages" {
+  // With room for 4 points, two runs are merged at a time. Some of these fill each stage exactly.
+  expect_sorted(scattered(1, each(8, 9, 16, 17, 5000), 100), 4)
+}
+
 test "runs that are longer than a write are merged" {
   expect_sorted(scattered(1, 12_000, 100), 5000)
 }
