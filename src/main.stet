@@ -79,6 +79,9 @@ Memory is Shown, FromText {
 data Outside {}
 data BadLine { number: Int, mistake: Mistake }
 
+// Unlike Console.print, this fails if the line can't be written.
+fn print_line(line: Str) { io.with_stdout(print => print("{line}\n")) }
+
 fn open_to_read(model: cli.File, memory: Memory) -> Mesh {
   claim before Mesh.open(_, _, pages) { pages == memory.bytes / page_size }
 
@@ -93,7 +96,7 @@ fn add(model: cli.File, input: cli.FileOrDash?, memory: Memory) {
   claim before Mesh.open(_, _, pages) { pages == memory.bytes / 2 / page_size }
 
   // It only says that it's done once the change is committed.
-  claim before Console.print(_) { page_file.settle returned _ }
+  claim before io.with_stdout(_) { page_file.settle returned _ }
 
   page_file.require_model(model.path())
   half = memory.bytes / 2
@@ -115,7 +118,7 @@ fn add(model: cli.File, input: cli.FileOrDash?, memory: Memory) {
   sorter.drain(point => insert(edit terrain, point))
   added = terrain.summary.points - before
   terrain.commit()
-  Console.print("{added} added, {count - added} updated")
+  print_line("{added} added, {count - added} updated")
 }
 
 fn print_section(edit terrain: Mesh, line: Line, step: StepMetres?) {
@@ -136,6 +139,9 @@ fn run(options: Options) {
   // Only `insert`, which is proved to keep the mesh sound, writes a record.
   claim never uses PageCache.change except [insert]
 
+  // All output goes through calls that fail if it's lost.
+  claim Console.print never called
+
   memory = options.memory
   match options.command {
     :create(model) => mesh.create(model.path())
@@ -143,7 +149,7 @@ fn run(options: Options) {
     :height(model, x, y) => {
       var terrain = open_to_read(model, memory)
       height = height_at(edit terrain, location(x, y)) else fail Outside {}
-      Console.print("{metres(height)}")
+      print_line("{metres(height)}")
     }
     :section(model, x1, y1, x2, y2, spacing) => {
       var terrain = open_to_read(model, memory)
@@ -167,16 +173,16 @@ fn run(options: Options) {
     }
     :info(model) => {
       terrain = open_to_read(model, memory)
-      Console.print("points {terrain.summary.points}")
-      Console.print("triangles {terrain.summary.triangles}")
-      Console.print("pages {terrain.page_count()}")
+      io.with_stdout(print => {
+        print("points {terrain.summary.points}\n")
+        print("triangles {terrain.summary.triangles}\n")
+        print("pages {terrain.page_count()}\n")
+      })
     }
     :check(model) => {
       var terrain = open_to_read(model, memory)
       locality = audit(edit terrain)
-      Console.print(
-        "sound: {locality.links_within_page} of {locality.links} links stay in their page"
-      )
+      print_line("sound: {locality.links_within_page} of {locality.links} links stay in their page")
     }
   }
 }
