@@ -38,6 +38,9 @@ pub fn Journal.save<E>(
   numbers: [PageNumber],
   read_page: fn(edit Page) fails E | io.Error,
 ) {
+  // A copy only counts once it has been synced.
+  claim if succeeds and @count != old @count { io.File.sync returned _ }
+
   unsaved = numbers.filter(number => not @saved.has(number))
   if unsaved.is_empty() { return }
 

@@ -1,7 +1,7 @@
 // Keeps a fixed number of pages in memory, and evicts by the clock algorithm. A change may be any
 // size, since the page file can undo the pages that are written out early.
 import io
-import ./page { Damaged, Page, PageNumber, max_pages }
+import ./page { Damaged, Page, PageNumber, max_pages, sealed_number }
 import ./page_file { PageCount, PageFile }
 
 const hint_count = 1024
@@ -61,6 +61,8 @@ pub fn PageCache.append(edit self) -> PageNumber {
 }
 
 pub fn PageCache.commit(take self, root: [u8]) {
+  claim before PageFile.commit(_, _, _) { PageFile.write returned _ }
+
   @write_dirty_pages()
   (take @file).commit(@page_count, root)
 }
@@ -78,6 +80,9 @@ inline fn PageCache.find(edit self, number: PageNumber) -> Size {
 
 fn PageCache.look_up(edit self, number: PageNumber) -> Size {
   require 1 <= number < @page_count
+
+  // What comes into the cache from the file has the right checksum and number.
+  claim before PageCache.admit(_, frame) { sealed_number(frame.page.bytes) == number }
 
   if @frame_of.get(number) is some(index) { return index }
 

@@ -140,6 +140,8 @@ fn sealed_header(header: Header) -> List<u8> {
 }
 
 fn read_header(file: io.File) -> Header? {
+  claim if succeeds and result is not none { sealed_number returned some(0) }
+
   stored = try file.read_exact(0, page_size)
   if sealed_number(stored) != 0 or not stored.starts_with(signature) { return none }
   var at: Int = signature.size
@@ -165,7 +167,11 @@ pub fn PageFile.page_count(self) -> PageCount { @header.page_count }
 pub fn PageFile.root(self) -> [u8] { @header.root }
 
 // Fills in the bytes of the page with that number.
-pub fn PageFile.read(self, edit page: Page) { read_page(@file, edit page) }
+pub fn PageFile.read(self, edit page: Page) {
+  claim if succeeds { sealed_number(page.bytes) == old page.number }
+
+  read_page(@file, edit page)
+}
 
 fn read_page(file: io.File, edit page: Page) {
   claim if succeeds { sealed_number(page.bytes) == old page.number }
