@@ -120,6 +120,8 @@ pub proof fn split_keeps_sound(was: Records, now: Records, ab: Edge, point: Poin
   claim adds_point(was, now, point)
 
   split_adds_point(was, now, ab, point)
+
+  // The two new triangles are upright for the same reason.
   upright_from_any_edge(now, now.twin(ab.next()).next())
   upright_from_any_edge(now, now.twin(ab.previous()).previous())
 }
