@@ -1,34 +1,42 @@
 # Notes
 
 ## Open questions about the spec
-- **Which units, and how fine?** The spec only says "whole-number tests". Locations and heights are taken as metres, and kept as whole millimetres. A number with a finer digit is refused, since rounding it could merge two locations without a word.
-- **Which diagonal, when four points lie on one circle?** The spec allows either, and every cell of a survey grid is such a case. The diagonal that avoids the last of the four corners, by x and then y, is chosen, so that heights never depend on the order in which points came.
-- **Where does the surface end?** At the convex hull of the points, so it bridges the inside of a river's bend. There's no height beyond it. Along a nearly straight side of a survey, that leaves triangles under a millimetre wide, whose corners are far apart, so heights in that last millimetre can be metres from the ground's. Leaving out long boundary triangles would need a length from the owner.
-- **How much may a kill lose?** The whole of the `add` that was running, and nothing else.
-- **Should a survey's last line need its line feed?** It's accepted without one, as many editors write it. So if a file or a pipe is cut off in its last number, `1 1 101.5` can be stored as `1 1 10`. Refusing such a line would catch that, and would also refuse some whole files.
-- **Does a model have to be safe to copy during an `add`?** It isn't. A page's checksum doesn't say which `add` wrote it, and nor does the header say which journal is its own. So a copy that mixes old and new pages, or has another change's journal, gives answers without a warning. `check` finds the mix if neighbors disagree. Catching it on every read would need a change to the file's format.
+- **Does a repeated corner count toward an outline's 3 to 10,000?** It "does no harm", so it never causes a refusal. Every line with a corner counts toward the 3, so an outline may be just a line or a spot. A corner that repeats the one before it, or closes the outline by repeating the first, doesn't count toward the 10,000.
 
 ## Rules that must always hold
 1. My triangles never overlap or leave gaps, and no point lies inside a triangle's surrounding circle.
 2. If one triangle names another as its neighbor, that one names it back.
 3. Every flip is decided by exact whole-number tests, and the flips always come to an end.
 4. Surveying a location again changes its height, and adds no point.
-5. After any kill, power cut or disk failure, I have the surface from before the `add` or the one from after it. If it said that it was done, I have the one from after.
+5. After any kill, power cut or disk failure, I have the surface from before the `add` or `remove`, or the one from after it. If it said that it was done, I have the one from after. Nobody ever sees a reach that `--replace` has cleared and not yet refilled.
 6. A reported height is the height of the surface at that place, and never comes from a damaged page.
-7. I can work with a model, or a survey, that's far larger than my memory, and a command holds about as much as `--memory` says.
+7. I can work with a model, or a survey, that's far larger than my memory, and a command holds about as much as `--memory` says, beyond any outline, however many points go.
+8. After any removal or replacement, my points, triangles, heights and sections are exactly those of a new model given only the remaining points, ties included. Only the printing order may differ.
 
 ## Other rules
+- Locations and heights are metres, kept as whole millimetres. A number with a finer digit is refused.
+- When four points lie on one circle, the diagonal that avoids the last of them, by x and then y, is chosen.
+- The surface ends at the convex hull of the points that the model has now, so it bridges the inside of a river's bend. Along a nearly straight side, that leaves triangles under a millimetre wide, where heights can be metres from the ground's. Removals may shrink it to a line, one point or nothing, and it can then be added to again.
 - x and y are within 1,000,000,000 m of zero, and a height within 1,000,000 m. A model can grow to 16 TiB.
-- One bad line refuses the whole survey, and the message gives its number. A header row has to start with `#`. A line can be up to 64 KiB long, with its line feed. A carriage return in the middle of a line is refused, even in a comment.
+- One bad line refuses the whole survey, list or outline, and the message gives its number. A header row has to start with `#`. A line can be up to 64 KiB long, with its line feed. A carriage return in the middle of a line is refused, even in a comment. The last line needs no line feed, so a file that's cut off in `1 1 101.5` can be read as `1 1 10`.
+- A line of a list or an outline is `x y` or `x y height`. The height has to be valid, and is otherwise ignored.
 - If a survey repeats a location, its last height counts. Each repeat is counted as "updated", even if the height is the same.
-- An `add` that fails or is killed at its very end may still have happened. Running it again is safe.
+- `remove` counts a location as "not found" if the model lacks it or an earlier line took it out, and still exits with 0.
+- A point is within an outline if it's exactly on a side, or inside by the even-odd rule. The last corner joins the first.
+- `add --replace` counts "added" and "updated" as a plain `add` would. "Removed" is the old points within the outline that the survey doesn't measure again. It refuses a survey with no points.
+- `remove --within` doesn't read standard input, and refuses a LIST, even `-`.
+- Every message about an outline has the word "outline", including when its file can't be read.
+- The file never shrinks, and `info` counts its empty pages too. A page that removals have emptied is used again anywhere, and room in any other page is used by points that are added nearby. Replacing all of a model twenty times, with surveys of one size, leaves it at most twice as large as after the first time.
+- Removing a few listed points touches only the pages on the way to them and around them. A command with an outline reads the whole model.
+- An `add` or a `remove` that fails or is killed at its very end may still have happened. Running it again is safe.
 - While all the points are on one line, there are no triangles, and there are heights only on that line, between its ends.
 - Heights and crossings are rounded to the millimetre, with a half going to the even one. A crossing's height is that of the exact place where the line meets the edge, and its distance is measured to its rounded location. So at a cliff, two rows can have one location and different heights.
 - A section leaves out what's outside the surveyed area, but its distances still count from X1 Y1. It fails only if all of the line is outside.
 - With `--step`, there are rows only at multiples of the step, so the line's end may have none. Each has the height that `height` gives for its printed location. If rounding puts that just outside the surface, as it can along the boundary, the height is read off the straight line between the plain section's rows.
 - `points` and `triangles` print in the order that they're stored.
-- Commands that read share a model. An `add` reads its whole survey, then waits until it has the model alone, and the others wait for it.
+- Commands that read share a model. An `add` or a `remove` reads all of its input, then waits until it has the model alone, and the others wait for it.
 - The first command after a kill needs to be able to write the model's folder, even if it only reads. Until then the journal is part of the model, so copy the whole folder.
+- A model isn't safe to copy while it's being changed. A copy that mixes old and new pages, or has another change's journal, can give wrong answers without a warning.
 - A damaged page, or a lost journal, is reported and isn't repaired. Output that was printed before the damage was reached is right, but incomplete.
-- Beyond `--memory`, an `add` keeps one bit for each page that the model had, which is 32 KiB for each GiB.
-- Sorting a large survey takes 20 bytes for each point in the model's folder, until the `add` ends. It takes 40 for a while if `--memory` is so small that the sort needs several passes.
+- Beyond `--memory`, an `add` or a `remove` keeps one bit for each page that the model had, which is 32 KiB for each GiB.
+- Sorting a large survey, or many points to remove, takes 20 bytes for each point in the model's folder, until the command ends. It takes 40 for a while if `--memory` is so small that the sort needs several passes.
