@@ -16,6 +16,7 @@ pub data Locality { links: Size = 0, links_within_page: Size = 0 }
 
 pub fn audit(edit mesh: Mesh) -> Locality {
   var locality = Locality {}, real_edges = 0, chosen_copies = 0, first_corners = 0
+  var pages_in_use = 0, latest_page = 0
   scan.each_edge(edit mesh, (edit scanned, edge, near) => {
     far = scanned.triangle(near.ab)
     if problem(edge, near, far) is some(text) { fail damaged(edge, text) }
@@ -25,6 +26,7 @@ pub fn audit(edit mesh: Mesh) -> Locality {
     real_edges += Int(near.a is not none and near.b is not none and near.c is not none)
     chosen_copies += Int(scan.is_chosen_copy(near))
     first_corners += Int(scan.is_first_corner(edit scanned, near))
+    pages_in_use += Int(replace(edit latest_page, edge.page) != edge.page)
   })
 
   if locality.links > 0 and first_corners != 1 {
@@ -42,7 +44,23 @@ pub fn audit(edit mesh: Mesh) -> Locality {
     fail Damaged { problem: "the triangles don't make one surface" }
   }
 
+  if pages_in_use > 0 and mesh.triangles_in(summary.start_page).is_empty() {
+    fail Damaged { problem: "the page that walks start from has no triangles" }
+  }
+
+  audit_free_pages(edit mesh, mesh.page_count() - 1 - pages_in_use)
   locality
+}
+
+// A list that ends has no page twice. So if it's as long as it should be, it has every empty one.
+fn audit_free_pages(edit mesh: Mesh, empty_pages: Int) {
+  var next = mesh.summary.first_free, listed = 0
+  while listed <= empty_pages and next is some(page) {
+    next = mesh.next_free(page)
+    listed += 1
+  }
+
+  if listed != empty_pages { fail Damaged { problem: "the list of free pages is wrong" } }
 }
 
 // `near` is the edge's own triangle, and `far` is the one across it.

@@ -134,3 +134,31 @@ test "wrong counts are found" {
   if each(false, true) { built.summary.points += 1 } else { built.summary.triangles += 1 }
   expect verdict(edit built) == "the counts of points and triangles are wrong"
 }
+
+// Adds a page, and puts it on the list of free ones.
+fn add_free_page(edit built: Mesh) -> Edge {
+  edge = built.add_triangle(built.add_page(), point(0, 0), point(1, 0), none)
+  built.remove_triangle(edge)
+  edge
+}
+
+test "a list of free pages that misses one, loops or has one that's in use is found" {
+  var built = pyramid()
+  freed = add_free_page(edit built)
+  expect verdict(edit built) == "sound"
+
+  built.remove_triangle(freed)
+  expect verdict(edit built) == "the list of free pages is wrong"
+  built.summary.first_free = none
+  expect verdict(edit built) == "the list of free pages is wrong"
+  built.summary.first_free = 1
+  expect verdict(edit built) == "page 1 is listed as free, but isn't"
+}
+
+test "a start page that's empty or missing is found" {
+  var built = pyramid()
+  built.summary.start_page = add_free_page(edit built).page
+  expect verdict(edit built) == "the page that walks start from has no triangles"
+  built.summary.start_page = 3
+  expect verdict(edit built) == "page 3 is missing"
+}

@@ -149,6 +149,7 @@ fn insert_without_edges(edit mesh: Mesh, point: Point) {
 
     mesh.summary.only_point = none
     mesh.summary.points = 2
+    mesh.summary.start_page = page
   } else {
     mesh.summary.only_point = point
     mesh.summary.points = 1

@@ -1,4 +1,4 @@
-// The triangles of a model, as records that can be read, linked and added.
+// The triangles of a model, as records that can be read, linked, added and removed.
 import bytes { Bytes }
 import ./cut { Cut, cut_keeps_sound }
 import ./geometry { Location, Point }
@@ -10,8 +10,10 @@ import ./soundness { Records, same_triangle }
 
 pub data Summary {
   points: Size = 0,
-  triangles: Size = 0,        // not counting ghosts, so it's 0 while all the points are on one line
+  triangles: Size = 0,  // not counting ghosts, so it's 0 while all the points are on one line
   only_point: Point? = none,  // one point has no edge to be stored in
+  start_page: PageNumber = 1,  // a page that has a triangle, if any has
+  first_free: PageNumber? = none,  // the head of a list of all the pages that have none
 }
 
 Summary is Bytes { is_saved = true }
@@ -153,14 +155,41 @@ pub fn Mesh.join(edit self, first: Edge, second: Edge) {
   @set_twin(second, first)
 }
 
+// Returns an empty page. The file only grows if it has no free one.
 pub fn Mesh.add_page(edit self) -> PageNumber {
-  claim if succeeds {
-    result == old @records.page_count and identical(@records, (old @records).with_page(result))
+  spec was = old @records
+  claim if succeeds and @reads_match {
+    1 <= result < @records.page_count
+      and @records.used_slots(result) == 0
+      and @records.has_corners_of(was)
+      and @records.has_twins_of(was)
+      and every edge: Edge { @records.has(edge) == was.has(edge) }
+  }
+
+  claim if old @summary.first_free is not none { @records.page_count == was.page_count }
+
+  if @summary.first_free is some(free) {
+    @summary.first_free = @next_free(free)
+    return free
   }
 
   number = @pages.append()
   @records = proof_only(@records.with_page(number))
   number
+}
+
+// Follows the list of free pages. It fails if this page has no place there.
+pub fn Mesh.next_free(edit self, number: PageNumber) -> PageNumber? {
+  claim identical(@records, old @records)
+  claim if succeeds and @reads_match {
+    1 <= number < @records.page_count and @records.used_slots(number) == 0
+  }
+
+  if not 1 <= number < @pages.page_count or @used_slots(number) != 0 {
+    fail Damaged { problem: "page {number} is listed as free, but isn't" }
+  }
+
+  @pages.view(number, page => record.next_free(page))
 }
 
 // Adds a triangle to a page that has room, and returns its edge from `a` to `b`. The caller has to
@@ -192,8 +221,29 @@ pub fn Mesh.add_triangle(edit self, number: PageNumber, a: Corner, b: Corner, c:
   edge
 }
 
+// Frees the triangle's slot, and its page if that's then empty. The caller has to join its
+// neighbors to something else, and to see that the summary's start page still has a triangle.
+pub fn Mesh.remove_triangle(edit self, gone: Edge) {
+  spec was = old @records
+  claim if succeeds and @reads_match {
+    @records.has_corners_of(was) and @records.has_twins_of(was) and every edge: Edge {
+      @records.has(edge) == (was.has(edge) and not same_triangle(edge, gone))
+    }
+  }
+
+  staying = @used_slots(gone.page) & ~(u64(1) << gone.slot)
+  @set_used_slots(gone.page, staying)
+  if staying == 0 {
+    next = replace(edit @summary.first_free, gone.page)
+    @pages.change(gone.page, (edit page) => record.set_next_free(edit page, next))
+  }
+
+  @recent = none
+}
+
 // The first edge of each triangle in a page.
 pub fn Mesh.triangles_in(edit self, number: PageNumber) -> List<Edge> {
+  if not 1 <= number < @pages.page_count { fail Damaged { problem: "page {number} is missing" } }
   used = @used_slots(number)
   var edges = List<Edge>()
   for slot in 0..record.slots_per_page {
@@ -268,7 +318,9 @@ fn middle(triangle: Triangle) -> Location {
 fn Mesh.move_triangles(edit self, cut: Cut) {
   spec was = old @records
   spec is_ready = was.links_agree()
-    and 1 <= cut.from < cut.to < was.page_count
+    and 1 <= cut.from < was.page_count
+    and 1 <= cut.to < was.page_count
+    and cut.from != cut.to
     and was.used_slots(cut.to) == 0
     and every edge: Edge {
       if cut.moves(edge) { was.has(edge) }

@@ -4,6 +4,8 @@
 // counterclockwise. An edge holds the corner that it starts at, and a link to its twin, which is
 // the same edge in the neighboring triangle. Corners are stored in full and not by reference, so a
 // step of a walk needs only one page, and moving a triangle changes only three links.
+//
+// A page with no slot in use is free. After its bitmap is the number of the next free page, or 0.
 import ./geometry { Coordinate, Height, Location, Point, max_coordinate, max_height }
 import ./page { Damaged, PageNumber, body_size, page_size }
 
@@ -11,9 +13,10 @@ pub const slots_per_page = 64
 
 const edge_size = 21  // x and y in 6 bytes each, the height in 4, and the link in 5
 const bitmap_at = slots_per_page * 3 * edge_size
+const next_free_at = bitmap_at + 8
 const no_height: u32 = 0xffff_ffff
 
-expect bitmap_at + 8 <= body_size
+expect next_free_at + 4 <= body_size
 
 pub type Slot = Int where 0 <= it < slots_per_page
 pub type Side = Int where 0 <= it < 3
@@ -67,6 +70,24 @@ pub fn set_used_slots(edit page: [u8], used: u64) {
   }
 
   page.store_le64(bitmap_at, used)
+}
+
+pub fn next_free(page: [u8]) -> PageNumber? {
+  require page.size == page_size
+
+  number = Int(page.load_le32(next_free_at))
+  if number == 0 { none } else { number }
+}
+
+pub fn set_next_free(edit page: [u8], next: PageNumber?) {
+  require page.size == page_size
+
+  claim (next == 0 or next_free(page) == next) and used_slots(page) == used_slots(old page)
+  claim every other: Edge {
+    keeps_corner(old page, page, other) and keeps_twin(old page, page, other)
+  }
+
+  page.store_le32(next_free_at, u32(next else 0))
 }
 
 // Numbers are stored as their distance from the lowest that's allowed.

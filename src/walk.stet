@@ -86,7 +86,9 @@ fn nearest_sample(edit mesh: Mesh, target: Location) -> Edge {
 
   var best: (Edge, Product)? = none
   for sample in 0..count {
-    first = mesh.triangles_in(1 + sample * pages / count).first() else continue
+    // After removals, all of the other samples may be free pages.
+    page = if sample == 0 { mesh.summary.start_page } else { 1 + sample * pages / count }
+    first = mesh.triangles_in(page).first() else continue
     edge = finite_edge(edit mesh, first)
     distance = squared_distance(finite(mesh.corner(edge), edge).at, target)
     if best is not some((_, least)) or distance < least { best = (edge, distance) }
