@@ -1,6 +1,6 @@
 import random
 import system { FakeDisk }
-import ./fixtures { mesh_of, scattered, stored_triangles }
+import ./fixtures { circle, mesh_of, scattered, stored_triangles }
 import ./geometry { Point }
 import ./walk
 import ./plain { GridPoint, on_grid, point }
@@ -40,19 +40,6 @@ test "awkward surveys make sound meshes, in any order" {
   var built = mesh_of(survey, 8)
   expect verdict(edit built) == "sound"
   expect built.summary.points == plain.distinct_points(survey).size
-}
-
-// The 108 whole locations that are 1,105 from the origin.
-fn circle() -> List<Point> {
-  var points = List<Point>()
-  for x in -1105..=1105 {
-    y = (1105 * 1105 - x * x).isqrt()
-    if x * x + y * y != 1105 * 1105 { continue }
-    points.push(point(x, y))
-    if y != 0 { points.push(point(x, -y)) }
-  }
-
-  points
 }
 
 // Every flip here is a tie, until the middle comes and takes all the others as its neighbors.

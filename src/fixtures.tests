@@ -21,6 +21,19 @@ pub fn scattered(seed: Int, count: Size, width: Int) -> List<Point> {
   List.filled_by(count, _ => point(rng.below(width), rng.below(width), rng.below(9000)))
 }
 
+// The 108 whole locations that are 1,105 from the origin.
+pub fn circle() -> List<Point> {
+  var points = List<Point>()
+  for x in -1105..=1105 {
+    y = (1105 * 1105 - x * x).isqrt()
+    if x * x + y * y != 1105 * 1105 { continue }
+    points.push(point(x, y))
+    if y != 0 { points.push(point(x, -y)) }
+  }
+
+  points
+}
+
 // The real triangles, in the order that `plain.triangles` gives them.
 pub fn stored_triangles(edit built: Mesh) -> List<[Point; 3]> {
   var found = List<[Point; 3]>()

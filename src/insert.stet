@@ -191,7 +191,7 @@ fn set_height(edit mesh: Mesh, start: Edge, point: Point) {
 }
 
 // 1 for a real triangle, and 0 for a ghost.
-fn real_count(a: Corner, b: Corner, c: Corner) -> Int {
+pub fn real_count(a: Corner, b: Corner, c: Corner) -> Int {
   Int(a is not none and b is not none and c is not none)
 }
 
@@ -329,7 +329,7 @@ fn force_flip(edit mesh: Mesh, edge: Edge) -> Edge {
 
 // Turns triangles abc and bad into adc and bcd, in the same two records. `edge` is ab, and the
 // result is ad.
-inline fn flip(edit mesh: Mesh, edge: Edge, near: Triangle, far: Triangle) -> Edge {
+pub inline fn flip(edit mesh: Mesh, edge: Edge, near: Triangle, far: Triangle) -> Edge {
   spec was = old mesh.records
   spec is_ready =
     can_flip(was, edge) and near == was.triangle(edge) and far == was.triangle(near.ab)
