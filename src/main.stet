@@ -4,18 +4,19 @@ import io
 import settings
 import system
 import ./audit { audit }
-import ./geometry { Coordinate, Location }
+import ./geometry { Coordinate, Location, Point }
 import ./insert { insert }
 import ./mesh { Mesh }
 import ./page { Damaged, page_size }
 import ./page_cache { ModelFull, PageCache }
 import ./page_file { FolderProblem }
 import ./profile
+import ./remove { remove }
 import ./scan
 import ./section { Line }
 import ./sorter { Sorter }
 import ./surface { height_at }
-import ./survey { Metres, Mistake, metres, point_text }
+import ./survey { BadLine, Metres, metres, point_text }
 
 // Keeps a terrain model on disk, as a Delaunay mesh. MODEL is a folder, and lengths are in metres.
 data Options {
@@ -28,6 +29,7 @@ Options is cli.Cli { memory as "--memory SIZE", command as "COMMAND" }
 type Command =
   | create(model: cli.File)                            // make an empty model
   | add(model: cli.File, survey: cli.FileOrDash?)      // add lines of "x y height", all or none
+  | remove(model: cli.File, list: cli.FileOrDash?)     // take out lines of "x y", all or none
   | height(model: cli.File, x: Ordinate, y: Ordinate)  // print the height at a location
   // print "distance x y height" wherever the line meets an edge, and at its ends
   | section(model: cli.File, x1: Ordinate, y1: Ordinate, x2: Ordinate, y2: Ordinate, Spacing)
@@ -77,7 +79,6 @@ Memory is Shown, FromText {
 }
 
 data Outside {}
-data BadLine { number: Int, mistake: Mistake }
 
 // Unlike Console.print, this fails if the line can't be written.
 fn print_line(line: Str) { io.with_stdout(print => print("{line}\n")) }
@@ -92,7 +93,7 @@ fn open_to_read(model: cli.File, memory: Memory) -> Mesh {
 // input keeps nobody waiting, even if it's piped from a command that's reading the same model.
 fn add(model: cli.File, input: cli.FileOrDash?, memory: Memory) {
   // The sorter and the cache get half of the memory each.
-  claim before Sorter.new(_, bytes) { bytes == memory.bytes / 2 }
+  claim before Sorter.new(_, bytes, _) { bytes == memory.bytes / 2 }
   claim before Mesh.open(_, _, pages) { pages == memory.bytes / 2 / page_size }
 
   // It only says that it's done once the change is committed.
@@ -100,18 +101,8 @@ fn add(model: cli.File, input: cli.FileOrDash?, memory: Memory) {
 
   page_file.require_model(model.path())
   half = memory.bytes / 2
-  var sorter = Sorter.new(model.path(), half), line_number = 0
-  io.reader_or_stdin(input?.path()).each_line(survey.max_line_bytes, line => {
-    line_number += 1
-    parsed = survey.parse_line(line) catch mistake { fail BadLine { number: line_number, mistake } }
-    if parsed is some(point) { sorter.add(point) }
-  }) catch io.Error(failure) {
-    if failure.line_number > 0 {
-      fail BadLine { number: failure.line_number, mistake: :too_long }
-    }
-
-    fail failure
-  }
+  var sorter = Sorter.new(model.path(), half, :inserting)
+  survey.each_point(input?.path(), point => sorter.add(point))
 
   var terrain = Mesh.open(model.path(), :read_write, half / page_size)
   (count, before) = (sorter.count, terrain.summary.points)
@@ -119,6 +110,31 @@ fn add(model: cli.File, input: cli.FileOrDash?, memory: Memory) {
   added = terrain.summary.points - before
   terrain.commit()
   print_line("{added} added, {count - added} updated")
+}
+
+// This shares its memory and takes its turn as `add` does.
+fn remove_listed(model: cli.File, list: cli.FileOrDash?, memory: Memory) {
+  claim before Sorter.new(_, bytes, _) { bytes == memory.bytes / 2 }
+  claim before Mesh.open(_, _, pages) { pages == memory.bytes / 2 / page_size }
+  claim before io.with_stdout(_) { page_file.settle returned _ }
+
+  page_file.require_model(model.path())
+  half = memory.bytes / 2
+  var sorter = Sorter.new(model.path(), half, :removing)
+  survey.each_location(list?.path(), at => sorter.add(Point { at, height: 0 }))
+
+  var terrain = Mesh.open(model.path(), :read_write, half / page_size)
+  count = sorter.count
+  removed = remove_all(edit terrain, sorter)
+  terrain.commit()
+  print_line("{removed} removed, {count - removed} not found")
+}
+
+// Returns how many of them the model had.
+fn remove_all(edit terrain: Mesh, take going: Sorter) -> Int {
+  var removed = 0
+  going.drain(point => { removed += Int(remove(edit terrain, point.at)) })
+  removed
 }
 
 fn print_section(edit terrain: Mesh, line: Line, step: StepMetres?) {
@@ -134,10 +150,10 @@ fn print_section(edit terrain: Mesh, line: Line, step: StepMetres?) {
 fn run(options: Options) {
   // Whatever the command, neither the cache nor the sorter is given more than --memory.
   claim before PageCache.new(_, pages) { pages * page_size <= options.memory.bytes }
-  claim before Sorter.new(_, bytes) { bytes <= options.memory.bytes }
+  claim before Sorter.new(_, bytes, _) { bytes <= options.memory.bytes }
 
-  // Only `insert`, which is proved to keep the mesh sound, writes a record.
-  claim never uses PageCache.change except [insert]
+  // Only `insert` and `remove`, which are proved to keep the mesh sound, write a record.
+  claim never uses PageCache.change except [insert, remove]
 
   // All output goes through calls that fail if it's lost.
   claim Console.print never called
@@ -146,6 +162,7 @@ fn run(options: Options) {
   match options.command {
     :create(model) => mesh.create(model.path())
     :add(model, input) => add(model, input, memory)
+    :remove(model, list) => remove_listed(model, list, memory)
     :height(model, x, y) => {
       var terrain = open_to_read(model, memory)
       height = height_at(edit terrain, location(x, y)) else fail Outside {}

@@ -193,6 +193,52 @@ test "however its lines end, a survey is refused or every point in it is added" 
   })
 }
 
+const valley = "0 0 10\n10 0 10\n20 0 10\n0 10 8\n10 10 8\n20 10 8\n0 20 10\n10 20 10\n20 20 10\n"
+
+test "wrong shots are taken out, and the surface ends at what's left" with scenarios {
+  with_model(valley + "5 5 99\n200 10 8\n", () => {
+    expect output("remove m", "# wrong shots\n200 10\n5,5,0\n7 7\n200 10\n")
+      == "2 removed, 2 not found\n"
+    expect output("section m -5 2 300 2").lines() == [
+      "5.000 0.000 2.000 9.600",
+      "13.000 8.000 2.000 9.600",
+      "15.000 10.000 2.000 9.600",
+      "23.000 18.000 2.000 9.600",
+      "25.000 20.000 2.000 9.600",
+    ]
+  })
+}
+
+test "a model can shrink to a line, a point and nothing, and be added to again" with scenarios {
+  with_model(pyramid, () => {
+    expect output("remove m -", "10 0\n0 10\n") == "2 removed, 0 not found\n"
+    expect output("height m 6 6") == "18.000\n" and run_command("height m 6 5").exit_code == 1
+    expect output("remove m", "0 0\n10 10\n") == "2 removed, 0 not found\n"
+    expect output("points m") == "5.000 5.000 20.000\n"
+
+    write_file("old", pyramid)
+    expect output("remove m old") == "1 removed, 4 not found\n"
+    expect output("remove m") == "0 removed, 0 not found\n"
+    expect output("check m") == "sound: 0 of 0 links stay in their page\n"
+    expect output("add m old") == "5 added, 0 updated\n"
+    expect output("info m") == "points 5\ntriangles 4\npages 2\n"
+  })
+}
+
+test "a list with a bad line removes nothing" with scenarios {
+  with_model(pyramid, () => {
+    before = output("triangles m")
+    expect run_command("remove m", input: "5 5\n\n0\n")
+      == refusal(2, "line 3: expected two or three numbers: x, y and perhaps a height")
+    expect run_command("remove m", input: "5 5\n0 0 2e6\n")
+      == refusal(2, "line 2: a height has to be within 1,000,000 m of zero")
+    expect run_command("remove m x") == refusal(3, `"x": no such file or folder`)
+    expect run_command("remove other")
+      == refusal(2, "that folder has no model, so create one first")
+    expect output("triangles m") == before
+  })
+}
+
 test "mistakes in a command are reported" with scenarios {
   with_model(pyramid, () => {
     expect run_command("create m") == refusal(2, "that folder already has a model")
@@ -209,7 +255,8 @@ test "a damaged page is reported, and isn't built on" with scenarios {
     stored[page_size + 12] ^= 1
     write_file("m/terrain.mesh", stored)
     for command in [
-      "add m", "check m", "height m 1 1", "section m 0 0 1 1", "points m", "triangles m",
+      "add m", "remove m", "check m", "height m 1 1", "section m 0 0 1 1", "points m",
+      "triangles m",
     ] {
       expect run_command(command, input: "1 1 1\n")
         == refusal(4, "the model is damaged: page 1 is unreadable")
@@ -259,9 +306,17 @@ test "whatever fails, a survey that's larger than memory is added whole or not a
   })
 }
 
+test "whatever fails, a list is removed whole or not at all" with scenarios {
+  set_time_limit(300s)
+  with_model(survey_text(1, 70), () => {
+    check_all_or_nothing("--memory 8K remove m", input: survey_text(1, 40), reads: readings)
+  })
+}
+
 table Concurrent | arguments: Str {
   add_east       | "add m east"
   add_west       | "--memory 8K add m west"
+  remove_east    | "remove m east"
   read           | "triangles m"
   create         | "create m"
 }

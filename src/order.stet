@@ -1,9 +1,10 @@
-// The order in which a survey's points are inserted.
+// The order in which a survey's points are inserted, and in which points are removed.
 //
 // Points go in along a Hilbert curve, so that each walk is short and stays in cached pages. But in
 // a purely spatial order, one point can cause as many flips as there are points, as when a second
 // transect is laid beside a first. So they go in rounds, each of which is a random sample that's
-// eight times as dense as the one before.
+// eight times as dense as the one before. Removing points in the opposite order undoes those
+// flips, so it's as cheap.
 import splitmix
 import ./geometry { Location, max_coordinate }
 
@@ -20,6 +21,16 @@ pub fn rank(at: Location) -> Rank {
   (coarse, orientation) = curve_position(x >> half_bits, y >> half_bits, 0)
   (fine, _) = curve_position(x, y, orientation)
   ((round(x, y) << (2 * half_bits)) | coarse, fine)
+}
+
+pub type Direction = inserting | removing
+
+pub fn Direction.rank(self, at: Location) -> Rank {
+  (first, second) = rank(at)
+  match self {
+    :inserting => (first, second)
+    :removing => (-first, -second)
+  }
 }
 
 // This depends only on the location, so repeats of one stay together, in the order they came.

@@ -3,7 +3,7 @@
 import file_changes
 import io
 import ./geometry { Location, Point }
-import ./order { Rank, rank }
+import ./order { Direction, Rank }
 
 // What a point costs while it's being sorted, with the sort's own scratch space.
 const sorting_size = 128
@@ -15,6 +15,7 @@ data Ranked { rank: Rank, point: Point }
 pub type Sorter {
   folder: Path,
   run_length: Int,
+  direction: Direction,
   pending: List<Ranked> = [],
   file: io.File? = none,
   pub readonly count: Size = 0,
@@ -24,17 +25,17 @@ pub type Sorter {
   claim every method { @run_length == old @run_length }
 
 // `folder` is where the file is made, if one is needed.
-pub fn Sorter.new(folder: Path, memory_bytes: Int) -> Sorter {
+pub fn Sorter.new(folder: Path, memory_bytes: Int, direction: Direction) -> Sorter {
   require memory_bytes >= sorting_size
 
   claim result.run_length == memory_bytes / sorting_size
 
-  Sorter { folder, run_length: memory_bytes / sorting_size }
+  Sorter { folder, run_length: memory_bytes / sorting_size, direction }
 }
 
 pub fn Sorter.add(edit self, point: Point) {
   if @pending.size == @run_length { @spill() }
-  @pending.push(Ranked { rank: rank(point.at), point })
+  @pending.push(Ranked { rank: @direction.rank(point.at), point })
   @count += 1
 }
 
@@ -85,7 +86,7 @@ fn Sorter.each_in_order<E>(take self, visit: fn(Point) fails E | io.Error) {
     length = max_runs(@run_length) * length
   }
 
-  merge(file, 0, @count, length, @run_length, visit)
+  merge(file, 0, @count, length, @run_length, @direction, visit)
 }
 
 // Merges runs of `length` points into a new file, as many at a time as there's room for.
@@ -94,13 +95,21 @@ fn Sorter.lengthen_runs(self, file: io.File, length: Int) -> io.File {
   merged_length = max_runs(@run_length) * length
   var buffer = List<u8>()
   for start in 0..@count by merged_length {
-    merge(file, start, min(start + merged_length, @count), length, @run_length, point => {
-      encode(point, edit buffer)
-      if buffer.size == write_size {
-        merged.add(buffer)
-        buffer.clear()
-      }
-    })
+    merge(
+      file,
+      start,
+      min(start + merged_length, @count),
+      length,
+      @run_length,
+      @direction,
+      point => {
+        encode(point, edit buffer)
+        if buffer.size == write_size {
+          merged.add(buffer)
+          buffer.clear()
+        }
+      },
+    )
   }
 
   merged.add(buffer)
@@ -126,6 +135,7 @@ fn merge<E>(
   end: Int,
   length: Int,
   room: Int,
+  direction: Direction,
   visit: fn(Point) fails E | io.Error,
 ) {
   // However long the survey is, the merge fits in the sorter's memory.
@@ -141,14 +151,14 @@ fn merge<E>(
   var heads = Heap<Candidate>()
   for index in 0..runs.size {
     point = runs[index].next(file, read_size) else panic("no run is empty")
-    heads.push(Candidate { rank: rank(point.at), run: index, point }, comes_first)
+    heads.push(Candidate { rank: direction.rank(point.at), run: index, point }, comes_first)
   }
 
   while heads.peek() is some(head) {
     visit(head.point)
     run = head.run
     if runs[run].next(file, read_size) is some(point) {
-      heads.replace_first(Candidate { rank: rank(point.at), run, point }, comes_first)
+      heads.replace_first(Candidate { rank: direction.rank(point.at), run, point }, comes_first)
     } else {
       heads.pop(comes_first)
     }

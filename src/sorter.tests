@@ -8,11 +8,13 @@ type RunLength = Int where 1 <= it <= 12
 
 fn expect_sorted(survey: [Point], run_length: Int) {
   io.make_folders("scratch")
-  var sorter = Sorter.new("scratch", run_length * sorting_size), drained = List<Point>()
+  direction = each(Direction.all)
+  var sorter = Sorter.new("scratch", run_length * sorting_size, direction), drained = List<Point>()
   for point in survey { sorter.add(point) }
   expect sorter.count == survey.size
   sorter.drain(point => drained.push(point))
-  expect drained == plain.distinct_points(survey).sorted_by(point => rank(point.at))
+  if direction == :removing { drained.reverse() }
+  expect drained == plain.distinct_points(survey).sorted_by(point => order.rank(point.at))
   expect io.list_names("scratch").is_empty()
 }
 

@@ -19,6 +19,15 @@ expect parse_line("1000000000.001 0 0") fails :coordinate_range
 expect parse_line("0 -1000000000.001 0") fails :coordinate_range
 expect parse_line("0 0 1000000.001") fails :height_range
 
+expect parse_location_line("1 2.5") == point(1000, 2500).at
+expect parse_location_line("1, 2 ,3") == point(1000, 2000).at
+expect parse_location_line("# x y") is none
+expect parse_location_line("1") fails :location_fields
+expect parse_location_line("1 2 3 4") fails :location_fields
+expect parse_location_line("1,2,") fails :not_a_number
+expect parse_location_line("1,5 2,5") fails :not_a_number
+expect parse_location_line("1 2 1000000.001") fails :height_range
+
 expect point_text(point(1000, -5, 0)) == "1.000 -0.005 0.000"
 
 test "a printed point reads back" (printed: Point) {
@@ -27,4 +36,5 @@ test "a printed point reads back" (printed: Point) {
 
 test "no line makes the parser panic" (line: List<u8>) {
   _ = parse_line(line) catch _ { none }
+  _ = parse_location_line(line) catch _ { none }
 }

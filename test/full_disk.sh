@@ -6,7 +6,7 @@ printf '0 0 1\n4 0 2\n0 3 3\n' > survey
 "$PROGRAM" create model
 
 for command in "add model survey" "height model 1 1" "section model 0 0 1 1" "points model" \
-  "triangles model" "info model" "check model"; do
+  "triangles model" "info model" "check model" "remove model survey"; do
   code=0
   "$PROGRAM" $command > /dev/full || code=$?
   [ "$code" = 3 ] || { echo "'$command' exited with $code"; exit 1; }
