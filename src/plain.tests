@@ -123,3 +123,19 @@ pub fn section(survey: [Point], from: Location, to: Location) -> List<Point> {
 
   met.sorted_by(((share, _)) => share).map(((_, p)) => p)
 }
+
+// On a side, or inside by the even-odd rule. The ray is so steep that it meets no corner.
+pub fn is_within(corners: [Point], p: Point) -> Bool {
+  far = point(p.at.x + 1, p.at.y + 100_000)
+  var crossings = 0
+  for index, a in corners {
+    b = corners[(index + 1) % corners.size]
+    if area(a, b, p) == 0 and dot(p, a, b) <= 0 { return true }
+    crossings += Int(
+      area(p, far, a).sign() * area(p, far, b).sign() < 0
+        and area(a, b, p).sign() * area(a, b, far).sign() < 0
+    )
+  }
+
+  crossings % 2 == 1
+}
