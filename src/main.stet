@@ -7,6 +7,7 @@ import ./audit { audit }
 import ./geometry { Coordinate, Location, Point }
 import ./insert { insert }
 import ./mesh { Mesh }
+import ./outline { OutlineProblem }
 import ./page { Damaged, page_size }
 import ./page_cache { ModelFull, PageCache }
 import ./page_file { FolderProblem }
@@ -33,10 +34,16 @@ type Command =
   | height(model: cli.File, x: Ordinate, y: Ordinate)  // print the height at a location
   // print "distance x y height" wherever the line meets an edge, and at its ends
   | section(model: cli.File, x1: Ordinate, y1: Ordinate, x2: Ordinate, y2: Ordinate, Spacing)
-  | points(model: cli.File)     // print every point
-  | triangles(model: cli.File)  // print the corners of every triangle
-  | info(model: cli.File)       // count the points, triangles and pages
-  | check(model: cli.File)      // read every page, and check every rule
+  | points(model: cli.File, Area)  // print every point
+  | triangles(model: cli.File)     // print the corners of every triangle
+  | info(model: cli.File)          // count the points, triangles and pages
+  | check(model: cli.File)         // read every page, and check every rule
+
+data Area {
+  within: cli.File?,  // just the points inside this file's corners, or on a side
+}
+
+Area is cli.Cli { within as "--within OUTLINE" }
 
 data Spacing {
   step: StepMetres?,  // print a row at each multiple of this distance instead
@@ -137,6 +144,17 @@ fn remove_all(edit terrain: Mesh, take going: Sorter) -> Int {
   removed
 }
 
+fn print_points(model: cli.File, within: cli.File?, memory: Memory) {
+  page_file.require_model(model.path())
+  reach = within.map(file => outline.read(file.path()))
+  var terrain = open_to_read(model, memory)
+  io.with_stdout(print => if reach is some(chosen) {
+    scan.each_point_within(edit terrain, chosen, point => print("{point_text(point)}\n"))
+  } else {
+    scan.each_point(edit terrain, point => print("{point_text(point)}\n"))
+  })
+}
+
 fn print_section(edit terrain: Mesh, line: Line, step: StepMetres?) {
   io.with_stdout(print => {
     meets_surface = profile.each_row(edit terrain, line, step.map(length => length.units), row => {
@@ -176,12 +194,7 @@ fn run(options: Options) {
         spacing.step,
       )
     }
-    :points(model) => {
-      var terrain = open_to_read(model, memory)
-      io.with_stdout(
-        print => scan.each_point(edit terrain, point => print("{point_text(point)}\n"))
-      )
-    }
+    :points(model, area) => print_points(model, area.within, memory)
     :triangles(model) => {
       var terrain = open_to_read(model, memory)
       io.with_stdout(print => scan.each_triangle(edit terrain, (a, b, c) => {
@@ -210,6 +223,11 @@ fn main() -> u8 {
     return match e {
       Outside(_) => io.report(1, "terrain: that's outside the surveyed area")
       BadLine(bad) => io.report(2, "terrain: line {bad.number}: {bad.mistake.message}")
+      OutlineProblem(:bad_line(bad)) =>
+        io.report(2, "terrain: the outline's line {bad.number}: {bad.mistake.message}")
+      OutlineProblem(:corner_count) => io.report(2, "terrain: an outline needs 3 to 10,000 corners")
+      OutlineProblem(:unreadable(failure)) =>
+        io.report(3, "terrain: the outline can't be read: {failure}")
       FolderProblem(:no_model) =>
         io.report(2, "terrain: that folder has no model, so create one first")
       FolderProblem(:has_model) => io.report(2, "terrain: that folder already has a model")

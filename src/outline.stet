@@ -2,7 +2,12 @@
 //
 // Trying every side against every point would take minutes, so points are taken in batches. A batch
 // is halved again and again, and each part keeps only the sides that could tell its points apart.
+import io
 import ./geometry { Coordinate, Location, Point, turn }
+import ./survey { BadLine }
+
+const min_corners = 3
+const max_corners = 10_000
 
 pub data Side { low: Location, high: Location } where low.y <= high.y
 
@@ -16,6 +21,29 @@ pub fn Outline.new(corners: [Location]) -> Outline {
       if a.y <= b.y { Side { low: a, high: b } } else { Side { low: b, high: a } }
     }),
   }
+}
+
+pub type OutlineProblem = bad_line(BadLine) | corner_count | unreadable(io.Error)
+
+// A repeated corner never causes a refusal: it counts toward the least, but not toward the most.
+pub fn read(file: Path) -> Outline {
+  var corners = List<Location>(), given = 0
+  survey.each_location(file, corner => {
+    given += 1
+    if corners.last() != corner { corners.push(corner) }
+
+    // The latest may yet turn out to close the outline.
+    if corners.size - Int(corner == corners[0]) > max_corners { fail OutlineProblem.corner_count }
+  }) catch e {
+    fail match e {
+      BadLine(bad) => OutlineProblem.bad_line(bad)
+      io.Error(failure) => OutlineProblem.unreadable(failure)
+      OutlineProblem(problem) => problem
+    }
+  }
+
+  if given < min_corners { fail OutlineProblem.corner_count }
+  Outline.new(corners)
 }
 
 fn Side.touches(self, at: Location) -> Bool {

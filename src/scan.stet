@@ -2,6 +2,7 @@
 import io
 import ./geometry { Point }
 import ./mesh { Mesh, Triangle }
+import ./outline { Outline }
 import ./page { Damaged }
 import ./record { Edge }
 
@@ -27,6 +28,25 @@ pub fn each_point<E>(edit mesh: Mesh, visit: fn(Point) fails E | Damaged | io.Er
       visit(point)
     }
   })
+}
+
+const batch_size = 4096
+
+pub fn each_point_within<E>(
+  edit mesh: Mesh,
+  outline: Outline,
+  visit: fn(Point) fails E | Damaged | io.Error,
+) {
+  var batch = List<Point>()
+  each_point(edit mesh, point => {
+    batch.push(point)
+    if batch.size == batch_size {
+      for selected in outline.select(batch) { visit(selected) }
+      batch.clear()
+    }
+  })
+
+  for selected in outline.select(batch) { visit(selected) }
 }
 
 // Calls `visit` with all three edges of every triangle and ghost.

@@ -20,6 +20,18 @@ test "points on one line are listed" (along: List<i8>, direction: GridPoint) {
 
 test "points in many pages are listed" { expect_each_point_once(scattered(1, 2000, 50)) }
 
+test "the points within an outline are listed in the same order, across batches" {
+  corners = scattered(1, 9, 1000)
+  var built = mesh_of(scattered(2, 2 * batch_size + 500, 1000), 1000)
+  var expected = List<Point>(), found = List<Point>()
+  each_point(edit built, p => {
+    if plain.is_within(corners, p) { expected.push(p) }
+  })
+
+  each_point_within(edit built, Outline.new(corners.map(p => p.at)), p => found.push(p))
+  expect found == expected and found.size > 100
+}
+
 test "each triangle is listed once" (survey: List<GridPoint>) {
   var built = mesh_of(on_grid(survey)), found = List<[Point; 3]>()
   each_triangle(edit built, (a, b, c) => found.push([a, b, c]))
