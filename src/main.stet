@@ -7,7 +7,7 @@ import ./audit { audit }
 import ./geometry { Coordinate, Location, Point }
 import ./insert { insert }
 import ./mesh { Mesh }
-import ./outline { OutlineProblem }
+import ./outline { Outline, OutlineProblem }
 import ./page { Damaged, page_size }
 import ./page_cache { ModelFull, PageCache }
 import ./page_file { FolderProblem }
@@ -28,9 +28,10 @@ data Options {
 Options is cli.Cli { memory as "--memory SIZE", command as "COMMAND" }
 
 type Command =
-  | create(model: cli.File)                            // make an empty model
-  | add(model: cli.File, survey: cli.FileOrDash?)      // add lines of "x y height", all or none
-  | remove(model: cli.File, list: cli.FileOrDash?)     // take out lines of "x y", all or none
+  | create(model: cli.File)                        // make an empty model
+  | add(model: cli.File, survey: cli.FileOrDash?)  // add lines of "x y height", all or none
+  // take out lines of "x y", or the points within an outline, all or none
+  | remove(model: cli.File, list: cli.FileOrDash?, Area)
   | height(model: cli.File, x: Ordinate, y: Ordinate)  // print the height at a location
   // print "distance x y height" wherever the line meets an edge, and at its ends
   | section(model: cli.File, x1: Ordinate, y1: Ordinate, x2: Ordinate, y2: Ordinate, Spacing)
@@ -87,6 +88,10 @@ Memory is Shown, FromText {
 
 data Outside {}
 
+table Refusal      | message: LogLine {
+  list_and_outline | "give either a list or an outline, and not both"
+}
+
 // Unlike Console.print, this fails if the line can't be written.
 fn print_line(line: Str) { io.with_stdout(print => print("{line}\n")) }
 
@@ -137,6 +142,28 @@ fn remove_listed(model: cli.File, list: cli.FileOrDash?, memory: Memory) {
   print_line("{removed} removed, {count - removed} not found")
 }
 
+fn remove_within(model: cli.File, within: cli.File, memory: Memory) {
+  claim before Sorter.new(_, bytes, _) { bytes == memory.bytes / 2 }
+  claim before Mesh.open(_, _, pages) { pages == memory.bytes / 2 / page_size }
+  claim before io.with_stdout(_) { page_file.settle returned _ }
+
+  page_file.require_model(model.path())
+  reach = outline.read(within.path())
+  half = memory.bytes / 2
+  var terrain = Mesh.open(model.path(), :read_write, half / page_size)
+  removed = clear(edit terrain, reach, model, half)
+  terrain.commit()
+  print_line("{removed} removed")
+}
+
+// Removes the points within the outline, and returns their number. They're all found first, since a
+// removal moves other points between pages.
+fn clear(edit terrain: Mesh, reach: Outline, model: cli.File, sorting_bytes: Int) -> Int {
+  var going = Sorter.new(model.path(), sorting_bytes, :removing)
+  scan.each_point_within(edit terrain, reach, point => going.add(point))
+  remove_all(edit terrain, going)
+}
+
 // Returns how many of them the model had.
 fn remove_all(edit terrain: Mesh, take going: Sorter) -> Int {
   var removed = 0
@@ -180,7 +207,11 @@ fn run(options: Options) {
   match options.command {
     :create(model) => mesh.create(model.path())
     :add(model, input) => add(model, input, memory)
-    :remove(model, list) => remove_listed(model, list, memory)
+    :remove(model, list, area) => match (list, area.within) {
+      (_, none) => remove_listed(model, list, memory)
+      (none, some(within)) => remove_within(model, within, memory)
+      (some(_), some(_)) => fail Refusal.list_and_outline
+    }
     :height(model, x, y) => {
       var terrain = open_to_read(model, memory)
       height = height_at(edit terrain, location(x, y)) else fail Outside {}
@@ -228,6 +259,7 @@ fn main() -> u8 {
       OutlineProblem(:corner_count) => io.report(2, "terrain: an outline needs 3 to 10,000 corners")
       OutlineProblem(:unreadable(failure)) =>
         io.report(3, "terrain: the outline can't be read: {failure}")
+      Refusal(refusal) => io.report(2, "terrain: {refusal.message}")
       FolderProblem(:no_model) =>
         io.report(2, "terrain: that folder has no model, so create one first")
       FolderProblem(:has_model) => io.report(2, "terrain: that folder already has a model")

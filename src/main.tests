@@ -248,6 +248,27 @@ test "the points within an outline can be looked at" with scenarios {
   })
 }
 
+test "the points within an outline are taken out, whatever is on standard input" with scenarios {
+  with_model(valley, () => {
+    write_file("bow", "-5 -5\n25 25\n25 -5\n-5 25\n-5 -5\n")
+    expect output("remove m --within bow", "10 0\nnonsense\n") == "7 removed\n"
+    expect sorted_output("points m") == ["10.000 0.000 10.000", "10.000 20.000 10.000"]
+    expect output("remove m --within bow") == "0 removed\n"
+  })
+}
+
+test "a list and an outline together are refused" with scenarios {
+  with_model(pyramid, () => {
+    write_file("both", pyramid)
+    for list in ["both", "-"] {
+      expect run_command("remove m {list} --within both", input: pyramid)
+        == refusal(2, "give either a list or an outline, and not both")
+    }
+
+    expect output("info m").starts_with("points 5\n")
+  })
+}
+
 // A zigzag, all of which is away from the origin.
 fn corners_text(count: Int) -> Text { List.filled_by(count, i => "{i + 1} {i % 2}\n").join("") }
 
@@ -268,7 +289,7 @@ test "an outline has 3 to 10,000 corners, and a repeated one does no harm" with 
 }
 
 test "a bad outline is refused by name, and nothing changes" with scenarios {
-  command = "points m --within"
+  command = each("points m --within", "remove m --within")
   with_model(pyramid, () => {
     before = read_file_bytes("m/terrain.mesh")
     write_file("bad", "0 0\n20 0\n0 20\n1 1 x\n")
@@ -358,6 +379,13 @@ test "whatever fails, a list is removed whole or not at all" with scenarios {
   set_time_limit(300s)
   with_model(survey_text(1, 70), () => {
     check_all_or_nothing("--memory 8K remove m", input: survey_text(1, 40), reads: readings)
+  })
+}
+
+test "whatever fails, a reach is cleared whole or not at all" with scenarios {
+  with_model(valley, () => {
+    write_file("reach", "0 7\n25 7\n25 13\n0 13\n")
+    check_all_or_nothing("remove m --within reach", reads: readings)
   })
 }
 
