@@ -118,7 +118,7 @@ fn add(model: cli.File, input: cli.FileOrDash?, memory: Memory) {
 
   var terrain = Mesh.open(model.path(), :read_write, half / page_size)
   (count, before) = (sorter.count, terrain.summary.points)
-  sorter.drain(point => insert(edit terrain, point))
+  sorter.finish().each_point(point => insert(edit terrain, point))
   added = terrain.summary.points - before
   terrain.commit()
   print_line("{added} added, {count - added} updated")
@@ -167,7 +167,7 @@ fn clear(edit terrain: Mesh, reach: Outline, model: cli.File, sorting_bytes: Int
 // Returns how many of them the model had.
 fn remove_all(edit terrain: Mesh, take going: Sorter) -> Int {
   var removed = 0
-  going.drain(point => { removed += Int(remove(edit terrain, point.at)) })
+  going.finish().each_point(point => { removed += Int(remove(edit terrain, point.at)) })
   removed
 }
 

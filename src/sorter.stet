@@ -59,10 +59,36 @@ fn Sorter.spill(edit self) {
   @pending.clear()
 }
 
+// Points that can be gone through in order, any number of times.
+pub type Sorted {
+  sorter: Sorter,  // Its points are either all pending and in order, or all in its file.
+  length: Int,     // of each run in the file
+}
+  claim @sorter.file is none or @sorter.count <= max_runs(@sorter.run_length) * @length
+
+pub fn Sorter.finish(take self) -> Sorted {
+  var length: Int = @run_length
+  if @file is none {
+    @sort_pending()
+    return Sorted { sorter: self, length }
+  }
+
+  @spill()
+  @pending = []
+  var file = @file.take() else panic("a run was spilled")
+  while @count > max_runs(@run_length) * length {
+    file = @lengthen_runs(file, length)
+    length = max_runs(@run_length) * length
+  }
+
+  @file = file
+  Sorted { sorter: self, length }
+}
+
 // Calls `visit` once for each location, with the last height that it was given.
-pub fn Sorter.drain<E>(take self, visit: fn(Point) fails E | io.Error) {
+pub fn Sorted.each_point<E>(self, visit: fn(Point) fails E | io.Error) {
   var held: Point? = none
-  @each_in_order(point => {
+  @each_with_repeats(point => {
     if held is some(previous) and previous.at != point.at { visit(previous) }
     held = point
   })
@@ -71,22 +97,12 @@ pub fn Sorter.drain<E>(take self, visit: fn(Point) fails E | io.Error) {
 }
 
 // Repeats of a location come together, in the order they were added.
-fn Sorter.each_in_order<E>(take self, visit: fn(Point) fails E | io.Error) {
-  if @file is none {
-    @sort_pending()
-    for entry in @pending { visit(entry.point) }
-    return
+fn Sorted.each_with_repeats<E>(self, visit: fn(Point) fails E | io.Error) {
+  if @sorter.file is some(file) {
+    merge(file, 0, @sorter.count, @length, @sorter.run_length, @sorter.direction, visit)
+  } else {
+    for entry in @sorter.pending { visit(entry.point) }
   }
-
-  @spill()
-  @pending = []
-  var file = @file.take() else panic("a run was spilled"), length: Int = @run_length
-  while @count > max_runs(@run_length) * length {
-    file = @lengthen_runs(file, length)
-    length = max_runs(@run_length) * length
-  }
-
-  merge(file, 0, @count, length, @run_length, @direction, visit)
 }
 
 // Merges runs of `length` points into a new file, as many at a time as there's room for.

@@ -9,12 +9,17 @@ type RunLength = Int where 1 <= it <= 12
 fn expect_sorted(survey: [Point], run_length: Int) {
   io.make_folders("scratch")
   direction = each(Direction.all)
-  var sorter = Sorter.new("scratch", run_length * sorting_size, direction), drained = List<Point>()
+  var sorter = Sorter.new("scratch", run_length * sorting_size, direction)
   for point in survey { sorter.add(point) }
   expect sorter.count == survey.size
-  sorter.drain(point => drained.push(point))
-  if direction == :removing { drained.reverse() }
-  expect drained == plain.distinct_points(survey).sorted_by(point => order.rank(point.at))
+  sorted = sorter.finish()
+  for _ in 0..2 {
+    var visited = List<Point>()
+    sorted.each_point(point => visited.push(point))
+    if direction == :removing { visited.reverse() }
+    expect visited == plain.distinct_points(survey).sorted_by(point => order.rank(point.at))
+  }
+
   expect io.list_names("scratch").is_empty()
 }
 
