@@ -18,6 +18,7 @@ import ./section { Line }
 import ./sorter { Sorter }
 import ./surface { height_at }
 import ./survey { BadLine, Metres, metres, point_text }
+import ./walk
 
 // Keeps a terrain model on disk, as a Delaunay mesh. MODEL is a folder, and lengths are in metres.
 data Options {
@@ -28,8 +29,9 @@ data Options {
 Options is cli.Cli { memory as "--memory SIZE", command as "COMMAND" }
 
 type Command =
-  | create(model: cli.File)                        // make an empty model
-  | add(model: cli.File, survey: cli.FileOrDash?)  // add lines of "x y height", all or none
+  | create(model: cli.File)  // make an empty model
+  // add lines of "x y height", all or none
+  | add(model: cli.File, survey: cli.FileOrDash?, Resurvey)
   // take out lines of "x y", or the points within an outline, all or none
   | remove(model: cli.File, list: cli.FileOrDash?, Area)
   | height(model: cli.File, x: Ordinate, y: Ordinate)  // print the height at a location
@@ -39,6 +41,12 @@ type Command =
   | triangles(model: cli.File)     // print the corners of every triangle
   | info(model: cli.File)          // count the points, triangles and pages
   | check(model: cli.File)         // read every page, and check every rule
+
+data Resurvey {
+  replacing: cli.File?,  // take out the old points within this file's corners
+}
+
+Resurvey is cli.Cli { replacing as "--replace OUTLINE" }
 
 data Area {
   within: cli.File?,  // just the points inside this file's corners, or on a side
@@ -90,6 +98,7 @@ data Outside {}
 
 table Refusal      | message: LogLine {
   list_and_outline | "give either a list or an outline, and not both"
+  empty_survey     | "the survey has no points, so nothing was replaced"
 }
 
 // Unlike Console.print, this fails if the line can't be written.
@@ -122,6 +131,38 @@ fn add(model: cli.File, input: cli.FileOrDash?, memory: Memory) {
   added = terrain.summary.points - before
   terrain.commit()
   print_line("{added} added, {count - added} updated")
+}
+
+// All of the reach is cleared before any of it is filled, even the points that are measured again.
+// So the new triangles go in the pages that the old ones leave, wherever the new points are.
+fn replace_reach(model: cli.File, input: cli.FileOrDash?, within: cli.File, memory: Memory) {
+  // The cache gets half of the memory, and two sorters get a quarter each.
+  claim before Sorter.new(_, bytes, _) { bytes == memory.bytes / 4 }
+  claim Sorter.new.calls.size <= 2
+  claim before Mesh.open(_, _, pages) { pages == memory.bytes / 2 / page_size }
+
+  // The clearing and the filling are one change, so nobody sees one without the other.
+  claim Mesh.open.calls.size <= 1
+  claim before io.with_stdout(_) { page_file.settle returned _ }
+
+  page_file.require_model(model.path())
+  reach = outline.read(within.path())
+  quarter = memory.bytes / 4
+  var sorter = Sorter.new(model.path(), quarter, :inserting)
+  survey.each_point(input?.path(), point => sorter.add(point))
+  count = sorter.count
+  if count == 0 { fail Refusal.empty_survey }
+  coming = sorter.finish()
+
+  var terrain = Mesh.open(model.path(), :read_write, memory.bytes / 2 / page_size)
+  before = terrain.summary.points
+  var added = 0
+  coming.each_point(point => { added += Int(not walk.has_point_at(edit terrain, point.at)) })
+  _ = clear(edit terrain, reach, model, quarter)
+  coming.each_point(point => insert(edit terrain, point))
+  removed = before + added - terrain.summary.points
+  terrain.commit()
+  print_line("{added} added, {count - added} updated, {removed} removed")
 }
 
 // This shares its memory and takes its turn as `add` does.
@@ -206,7 +247,10 @@ fn run(options: Options) {
   memory = options.memory
   match options.command {
     :create(model) => mesh.create(model.path())
-    :add(model, input) => add(model, input, memory)
+    :add(model, input, resurvey) => match resurvey.replacing {
+      none => add(model, input, memory)
+      some(within) => replace_reach(model, input, within, memory)
+    }
     :remove(model, list, area) => match (list, area.within) {
       (_, none) => remove_listed(model, list, memory)
       (none, some(within)) => remove_within(model, within, memory)

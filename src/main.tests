@@ -120,7 +120,7 @@ test "every step in the surveyed area has a row, with the height of the place th
   step: ShortStep,
 ) with scenarios {
   points = on_grid(grid, 3)
-  with_model(points.map(point => "{point_text(point)}\n").join(""), () => {
+  with_model(lines_of(points), () => {
     command = "section m {metres(from.0)} {metres(from.1)} {metres(to.0)} {metres(to.1)}"
     breaks = printed_rows(command).map(row => row.0)
     rows = printed_rows("{command} --step {metres(step)}")
@@ -269,6 +269,90 @@ test "a list and an outline together are refused" with scenarios {
   })
 }
 
+test "a reach is surveyed afresh" with scenarios {
+  with_model(valley, () => {
+    write_file("flood", "1 10 6.5\n10 10 6.5\n30 10 7\n")
+    write_file("reach", "0 7\n25 7\n15 10\n25 13\n0 13\n")
+    expect output("add m flood --replace reach") == "2 added, 1 updated, 1 removed\n"
+    expect output("section m -5 10 35 10").lines() == [
+      "5.000 0.000 10.000 10.000",
+      "6.000 1.000 10.000 6.500",
+      "15.000 10.000 10.000 6.500",
+      "25.000 20.000 10.000 8.000",
+      "35.000 30.000 10.000 7.000",
+    ]
+
+    write_file("bow", "-5 -5\n25 25\n25 -5\n-5 25\n-5 -5\n")
+    expect output("remove m --within bow") == "7 removed\n"
+  })
+}
+
+test "a survey that's empty or bad replaces nothing" with scenarios {
+  with_model(pyramid, () => {
+    before = read_file_bytes("m/terrain.mesh")
+    write_file("reach", pyramid)
+    for input in ["", "# x y height\n\n"] {
+      expect run_command("add m --replace reach", input: input)
+        == refusal(2, "the survey has no points, so nothing was replaced")
+    }
+
+    expect run_command("add m --replace reach", input: "1 1 1\n2 2\n")
+      == refusal(2, "line 2: expected three numbers: x, y and height")
+    expect run_command("add m x --replace reach") == refusal(3, `"x": no such file or folder`)
+    expect read_file_bytes("m/terrain.mesh") == before
+  })
+}
+
+fn lines_of(points: [Point]) -> Text { points.map(point => "{point_text(point)}\n").join("") }
+
+type Corners = List<GridPoint> where it.size >= 3
+
+test "a replacement has the counts of a plain add, and leaves what a new model would have" (
+  first: List<GridPoint>,
+  second: List<GridPoint>,
+  last: GridPoint,
+  corners: Corners,
+) with scenarios {
+  (stored, coming) = (plain.distinct_points(on_grid(first)), on_grid(second + [last]))
+  staying =
+    stored.filter(p => not plain.is_within(on_grid(corners), p) or coming.any(q => q.at == p.at))
+
+  with_model(lines_of(stored), () => {
+    write_file("reach", lines_of(on_grid(corners)))
+    _ = output("create fresh")
+    _ = output("add fresh", lines_of(staying))
+    counts = output("add fresh", lines_of(coming))
+    expect output("--memory 8K add m --replace reach", lines_of(coming))
+      == "{counts.trim()}, {stored.size - staying.size} removed\n"
+    expect output("check m").starts_with("sound")
+    for command in ["points", "triangles"] {
+      expect sorted_output("{command} m") == sorted_output("{command} fresh")
+    }
+  })
+}
+
+fn file_size() -> Int {
+  (read_file_bytes("m/terrain.mesh") else panic("the model was made")).size
+}
+
+// Each survey is somewhere new, and also measures a few points of every earlier one again.
+test "replacing all of a model twenty times doesn't double its file" with scenarios {
+  with_model("", () => {
+    write_file("all", "-1 -1\n999 -1\n-1 999\n")
+    var revisited = List<Point>(), first_size = 0
+    for round in 0..20 {
+      fresh = scattered(round, 600 - revisited.size, 1000)
+        .map(p => plain.point(p.at.x + 2000 * round, p.at.y))
+      _ = output("add m --replace all", lines_of(revisited + fresh))
+      revisited.extend(fresh[..15])
+      if round == 0 { first_size = file_size() }
+      expect file_size() <= 2 * first_size
+    }
+
+    expect output("check m").starts_with("sound")
+  })
+}
+
 // A zigzag, all of which is away from the origin.
 fn corners_text(count: Int) -> Text { List.filled_by(count, i => "{i + 1} {i % 2}\n").join("") }
 
@@ -289,7 +373,7 @@ test "an outline has 3 to 10,000 corners, and a repeated one does no harm" with 
 }
 
 test "a bad outline is refused by name, and nothing changes" with scenarios {
-  command = each("points m --within", "remove m --within")
+  command = each("points m --within", "remove m --within", "add m --replace")
   with_model(pyramid, () => {
     before = read_file_bytes("m/terrain.mesh")
     write_file("bad", "0 0\n20 0\n0 20\n1 1 x\n")
@@ -350,9 +434,7 @@ test "a journal that can't be read is reported, and is kept" with scenarios {
   })
 }
 
-fn survey_text(seed: Int, count: Size) -> Text {
-  scattered(seed, count, 100).map(point => "{point_text(point)}\n").join("")
-}
+fn survey_text(seed: Int, count: Size) -> Text { lines_of(scattered(seed, count, 100)) }
 
 const readings: List<Text> = ["triangles m", "points m", "info m", "check m"]
 
@@ -389,6 +471,19 @@ test "whatever fails, a reach is cleared whole or not at all" with scenarios {
   })
 }
 
+// Running this again stores the same points in another order, so these readings don't list them.
+test "whatever fails, a reach is cleared and refilled, or left as it was" with scenarios {
+  set_time_limit(300s)
+  with_model(survey_text(1, 40), () => {
+    write_file("reach", "0 0\n0.1 0\n0.1 0.06\n0 0.06\n")
+    check_all_or_nothing("--memory 8K add m --replace reach", input: survey_text(2, 18), reads: [
+      "section m 0 0 0.1 0.1",
+      "section m 0 0.03 0.1 0.03",
+      "info m",
+    ])
+  })
+}
+
 table Concurrent | arguments: Str {
   add_east       | "add m east"
   add_west       | "--memory 8K add m west"
@@ -398,11 +493,24 @@ table Concurrent | arguments: Str {
 }
 
 test "two commands at once act as if one ran after the other" with scenarios {
+  set_time_limit(120s)
   (first, second) = (each(Concurrent.all), each(Concurrent.all))
   with_model(pyramid, () => {
     write_file("east", "12 5 1\n5 5 30\n")
     write_file("west", "-2 5 1\n5 5 40\n")
     check_concurrent(first.arguments, second.arguments, reads: ["triangles m", "check m"])
+  })
+}
+
+test "a command beside a replacement sees the reach before it or after it" with scenarios {
+  (second, is_replacement_first) = (each(Concurrent.all), each(false, true))
+  with_model(pyramid, () => {
+    write_file("east", "12 5 1\n5 5 30\n")
+    write_file("west", "-2 5 1\n5 5 40\n")
+    write_file("reach", "5 0\n15 0\n15 10\n5 10\n")
+    var commands: List<Str> = ["add m west --replace reach", second.arguments]
+    if not is_replacement_first { commands.reverse() }
+    check_concurrent(commands[0], commands[1], reads: ["triangles m", "check m"])
   })
 }
 

@@ -68,6 +68,11 @@ pub fn locate(edit mesh: Mesh, target: Location) -> Position {
   position
 }
 
+pub fn has_point_at(edit mesh: Mesh, target: Location) -> Bool {
+  if mesh.summary.points < 2 { return mesh.summary.only_point?.at == target }
+  locate(edit mesh, target) is :at_point(_)
+}
+
 // Returns an edge of the same triangle that doesn't touch infinity.
 pub fn finite_edge(edit mesh: Mesh, edge: Edge) -> Edge {
   if mesh.corner(edge) is none { return edge.next() }
