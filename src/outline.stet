@@ -60,65 +60,98 @@ fn Side.is_crossed_from(self, at: Location) -> Bool {
 
 data Bounds { west: Coordinate, east: Coordinate, south: Coordinate, north: Coordinate }
 
-// What a side is to every location within some bounds. Only one that's `near` can touch any.
-type Bearing = missed | crossed | near
-
-fn Side.bearing(self, bounds: Bounds) -> Bearing {
+// A far side touches nothing within the bounds, and is crossed from everywhere there or nowhere.
+fn Side.is_far_from(self, bounds: Bounds) -> Bool {
   Bounds { west, east, south, north } = bounds
-  if north < @low.y or south > @high.y or west > max(@low.x, @high.x) { return :missed }
+  if north < @low.y or south > @high.y or west > max(@low.x, @high.x) { return true }
 
   // These corners of the bounds are the furthest to the side's left, and to its right.
   (left_y, right_y) = if @low.x <= @high.x { (north, south) } else { (south, north) }
-  if turn(@low, @high, Location { x: west, y: left_y }) < 0 { return :missed }
-  is_all_left = turn(@low, @high, Location { x: east, y: right_y }) > 0
-  if is_all_left and @low.y <= south and north < @high.y { :crossed } else { :near }
+  if turn(@low, @high, Location { x: west, y: left_y }) < 0 { return true }
+  @low.y <= south and north < @high.y and turn(@low, @high, Location { x: east, y: right_y }) > 0
 }
-
-// A point, and its place in the batch.
-data Entry { index: Int, point: Point }
 
 // Returns the points that are on a side, or inside by the even-odd rule, in the order they came.
 // It's quickest for some thousands at a time.
 pub fn Outline.select(self, points: [Point]) -> List<Point> {
-  entries = List.filled_by(points.size, index => Entry { index, point: points[index] })
-  select(entries, @sides, false, true).sorted_by(entry => entry.index).map(entry => entry.point)
+  var batch = List.filled_by(points.size, index => index), sides = copy @sides
+  var verdicts = List.filled(points.size, false)
+  decide(points, edit batch, edit sides, false, true, edit verdicts)
+
+  var selected = List<Point>()
+  for index, point in points {
+    if verdicts[index] { selected.push(point) }
+  }
+
+  selected
 }
 
-// `is_odd` says that the rays of all of these points cross an odd number of the sides left out.
-fn select(entries: [Entry], sides: [Side], is_odd: Bool, halve_by_x: Bool) -> List<Entry> {
-  if entries.size <= 4 or sides.is_empty() {
-    return entries.filter(entry => is_within(entry.point.at, sides, is_odd))
+// Sets the verdicts of the points whose indexes are in `batch`. `is_odd` says that their rays cross
+// an odd number of the sides that have been left out. It reorders `batch` and `sides` in place,
+// since a list for each part would take megabytes.
+fn decide(
+  points: [Point],
+  edit batch: [Int],
+  edit sides: [Side],
+  is_odd: Bool,
+  halve_by_x: Bool,
+  edit verdicts: [Bool],
+) {
+  if batch.size <= 4 or sides.is_empty() {
+    for index in batch { verdicts[index] = is_within(points[index].at, sides, is_odd) }
+    return
   }
 
-  bounds = bounds_of(entries)
-  var near = List<Side>(), is_now_odd = is_odd
-  for side in sides {
-    match side.bearing(bounds) {
-      :missed => {}
-      :crossed => is_now_odd = not is_now_odd
-      :near => near.push(side)
-    }
-  }
+  near = put_near_first(edit sides, bounds_of(points, batch))
+  is_now_odd = is_odd != crosses_odd_number(points[batch[0]].at, sides[near..])
 
-  var sorted = copy entries
-  sorted.sort_by_int(entry => if halve_by_x { entry.point.at.x } else { entry.point.at.y })
-  middle = sorted.size / 2
-  select(sorted[..middle], near, is_now_odd, not halve_by_x)
-    + select(sorted[middle..], near, is_now_odd, not halve_by_x)
+  batch.sort_by_int(index => if halve_by_x { points[index].at.x } else { points[index].at.y })
+  middle = batch.size / 2
+  decide(
+    points,
+    edit batch[..middle],
+    edit sides[..near],
+    is_now_odd,
+    not halve_by_x,
+    edit verdicts,
+  )
+  decide(
+    points,
+    edit batch[middle..],
+    edit sides[..near],
+    is_now_odd,
+    not halve_by_x,
+    edit verdicts,
+  )
 }
 
 fn is_within(at: Location, sides: [Side], is_odd: Bool) -> Bool {
-  sides.any(side => side.touches(at))
-    or is_odd != (sides.count(side => side.is_crossed_from(at)) % 2 == 1)
+  sides.any(side => side.touches(at)) or is_odd != crosses_odd_number(at, sides)
 }
 
-fn bounds_of(entries: [Entry]) -> Bounds {
-  require entries.size > 0
+fn crosses_odd_number(at: Location, sides: [Side]) -> Bool {
+  sides.count(side => side.is_crossed_from(at)) % 2 == 1
+}
 
-  first = entries[0].point.at
+// Returns the number of sides that aren't far.
+fn put_near_first(edit sides: [Side], bounds: Bounds) -> Int {
+  var near = 0
+  for index in 0..sides.size {
+    if sides[index].is_far_from(bounds) { continue }
+    sides.swap(near, index)
+    near += 1
+  }
+
+  near
+}
+
+fn bounds_of(points: [Point], batch: [Int]) -> Bounds {
+  require batch.size > 0
+
+  first = points[batch[0]].at
   var bounds = Bounds { west: first.x, east: first.x, south: first.y, north: first.y }
-  for entry in entries {
-    at = entry.point.at
+  for index in batch {
+    at = points[index].at
     bounds = Bounds {
       west: min(bounds.west, at.x),
       east: max(bounds.east, at.x),
