@@ -16,29 +16,42 @@ survey 30000 1 > first
 survey 150000 2 > second
 "$PROGRAM" create before
 "$PROGRAM" add before first
-cp -r before after
-"$PROGRAM" add after second --memory 256K
 
-undone=0
-for delay in 0 0.02 0.05 0.1 0.2; do
-  rm -rf model
-  cp -r before model
-  "$PROGRAM" add model second --memory 256K &
-  adder=$!
-  while [ ! -e model/terrain.journal ] && kill -0 "$adder" 2> /dev/null; do sleep 0.01; done
-  sleep "$delay"
-  kill -9 "$adder" 2> /dev/null || true
-  wait "$adder" || true
+# Takes a command, and its arguments after the model.
+kill_during() {
+  command=$1
+  shift
+  rm -rf after
+  cp -r before after
+  "$PROGRAM" "$command" after "$@" --memory 256K
 
-  # A kill just after the commit leaves a journal too, but only a journal can bring back `before`.
-  had_journal=$([ -e model/terrain.journal ] && echo yes || echo no)
-  "$PROGRAM" check model
-  if [ "$had_journal" = yes ] && [ "$(mesh_sum model)" = "$(mesh_sum before)" ]; then
-    undone=$((undone + 1))
-  elif [ "$(mesh_sum model)" != "$(mesh_sum after)" ]; then
-    echo "the model is neither as it was before the add, nor as it is after"
-    exit 1
-  fi
-done
+  undone=0
+  for delay in 0 0.02 0.05 0.1 0.2; do
+    rm -rf model
+    cp -r before model
+    "$PROGRAM" "$command" model "$@" --memory 256K &
+    changer=$!
+    while [ ! -e model/terrain.journal ] && kill -0 "$changer" 2> /dev/null; do sleep 0.01; done
+    sleep "$delay"
+    kill -9 "$changer" 2> /dev/null || true
+    wait "$changer" || true
 
-[ "$undone" -gt 0 ] || { echo "no kill came before the commit"; exit 1; }
+    # A kill just after the commit leaves a journal too, but only a journal can bring back `before`.
+    had_journal=$([ -e model/terrain.journal ] && echo yes || echo no)
+    "$PROGRAM" check model
+    if [ "$had_journal" = yes ] && [ "$(mesh_sum model)" = "$(mesh_sum before)" ]; then
+      undone=$((undone + 1))
+    elif [ "$(mesh_sum model)" != "$(mesh_sum after)" ]; then
+      echo "the model is neither as it was before the $command, nor as it is after"
+      exit 1
+    fi
+  done
+
+  [ "$undone" -gt 0 ] || { echo "no kill came before the commit"; exit 1; }
+}
+
+printf '0 0\n5000 0\n5000 5000\n2500 3000\n0 5000\n' > reach
+kill_during add second
+kill_during add second --replace reach
+kill_during remove first
+kill_during remove --within reach
