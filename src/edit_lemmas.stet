@@ -141,6 +141,88 @@ pub proof fn flip_keeps_sound(was: Records, now: Records, ab: Edge, ad: Edge) {
   upright_from_any_edge(now, now.twin(ad.next()))
 }
 
+// If only one of a flip's triangles is known to be upright, only the other can be folded.
+pub proof fn flip_folds_one(was: Records, now: Records, ab: Edge, ad: Edge) {
+  spec abc = was.triangle(ab)
+
+  require was.is_sound(), was.has(ab), now.links_agree(), is_flip(was, now, ab, ad)
+  require is_upright(abc.c, was.corner(abc.ab.previous()), abc.b)
+
+  claim now.is_sound_except(ad)
+  claim now.has_points_of(was)
+
+  flip_keeps_points(was, now, ab, ad)
+  upright_from_any_edge(now, now.twin(ad.next()))
+}
+
+pub proof fn merge_keeps_links(was: Records, now: Records, hp: Edge) {
+  require can_merge(was, hp), is_merge(was, now, hp)
+
+  claim now.links_agree()
+
+  hq = was.twin(hp.previous())
+  hr = was.twin(hq.previous())
+  patch = (hp, hq, hr)
+  prove is_joined(was, hp)
+  prove is_joined(was, hq)
+  prove is_joined(was, hr)
+  prove not same_triangle(hp, hq) and not same_triangle(hq, hr) and not same_triangle(hr, hp)
+  prove not is_in(was.twin(hp.next()), patch)
+  prove not is_in(was.twin(hq.next()), patch)
+  prove not is_in(was.twin(hr.next()), patch)
+  prove now.is_linked(hp)
+  prove now.is_linked(hp.next())
+  prove now.is_linked(hp.previous())
+  prove every edge: Edge {
+    if now.has(edge) { now.is_linked(edge) }
+  } by {
+    if not is_in(edge, patch) {
+      prove was.is_linked(edge)
+      if is_in(was.twin(edge), patch) {
+        prove was.twin(edge) == hp.next()
+          or was.twin(edge) == hq.next()
+          or was.twin(edge) == hr.next()
+      }
+    }
+  }
+}
+
+pub proof fn merge_keeps_sound(was: Records, now: Records, hp: Edge, hub: Location) {
+  require was.is_sound_except(hp), can_merge(was, hp), is_merge(was, now, hp), now.is_upright(hp)
+  require was.corner(hp)?.at == hub
+
+  claim now.is_sound()
+  claim keeps_other_points(was, now, hub)
+
+  merge_keeps_links(was, now, hp)
+  upright_from_any_edge(now, hp)
+  merge_keeps_points(was, now, hp, hub)
+}
+
+proof fn merge_keeps_points(was: Records, now: Records, hp: Edge, hub: Location) {
+  require can_merge(was, hp), is_merge(was, now, hp), was.corner(hp)?.at == hub
+
+  claim keeps_other_points(was, now, hub)
+
+  hq = was.twin(hp.previous())
+  hr = was.twin(hq.previous())
+  prove is_joined(was, hp)
+  prove is_joined(was, hq)
+  prove is_joined(was, hr)
+  prove not same_triangle(hp, hq) and not same_triangle(hr, hp)
+  corners_are_points(was, hp)
+  corners_are_points(was, hq)
+  corners_are_points(was, hr)
+  corners_are_points(now, hp)
+  prove every edge: Edge {
+    if was.has(edge) and was.corner(edge) is some(point) { point.at == hub or now.has_point(point) }
+  }
+
+  prove every edge: Edge {
+    if now.has(edge) and now.corner(edge) is some(point) { was.has_point(point) }
+  }
+}
+
 // A point on an edge makes two upright triangles of the one beside it.
 pub proof fn halves_are_upright(a: Corner, b: Corner, c: Corner, point: Point) {
   require is_upright(a, b, c), is_on_edge(a, b, point)

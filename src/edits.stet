@@ -1,7 +1,9 @@
-// What a split, a flip and a new height do to the records.
-import ./geometry { Point, place_on_edge }
+// What a split, a flip, a merge and a new height do to the records.
+import ./geometry { Location, Point, place_on_edge }
 import ./record { Corner, Edge }
-import ./soundness { Records, adds_point, is_upright, same_triangle, upright_from_any_edge }
+import ./soundness {
+  Records, adds_point, is_upright, keeps_other_points, same_triangle, upright_from_any_edge,
+}
 
 part edit_lemmas
 
@@ -56,6 +58,28 @@ pub spec fn is_flip(was: Records, now: Records, ab: Edge, ad: Edge) -> Bool {
     and now.has_slots_of(was)
     and every edge: Edge {
       same_triangle(edge, ab) or same_triangle(edge, ba) or now.corner(edge) == was.corner(edge)
+    }
+}
+
+// Three triangles go all the way round the corner that the edge starts from.
+pub spec fn can_merge(records: Records, hp: Edge) -> Bool {
+  hq = records.twin(hp.previous())
+  hr = records.twin(hq.previous())
+  records.links_agree() and records.has(hp) and records.twin(hr.previous()) == hp
+}
+
+// The triangles hpq, hqr and hrp have become rpq, in the first one's record, with the neighbors
+// that they had. Every other triangle is as it was.
+pub spec fn is_merge(was: Records, now: Records, hp: Edge) -> Bool {
+  hq = was.twin(hp.previous())
+  hr = was.twin(hq.previous())
+  (rq, pr) = (was.twin(hq.next()), was.twin(hr.next()))
+  linked = was.with_twin(hp, pr).with_twin(pr, hp).with_twin(hp.previous(), rq)
+  now.has_corners_of(was.with_corner(hp, was.corner(hr.next())))
+    and now.has_twins_of(linked.with_twin(rq, hp.previous()))
+    and every edge: Edge {
+      now.has(edge)
+        == (was.has(edge) and not same_triangle(edge, hq) and not same_triangle(edge, hr))
     }
 }
 

@@ -8,11 +8,13 @@
 // This is Guibas and Stolfi's divide and conquer, done with those two flips. A base station can
 // have every other point as a neighbor, so it matters that n neighbors take n log n steps, and that
 // no list of them is held.
+import ./edits { flip_folds_one }
 import ./geometry { Location, should_flip, turn }
 import ./insert { flip, needs_flip }
 import ./mesh { Mesh }
 import ./page { Damaged }
 import ./record { Corner, Edge, damaged }
+import ./soundness { is_rearranged, is_upright, upright_from_any_edge }
 import ./walk { finite }
 
 // Infinity counts as a neighbor of a point on the boundary.
@@ -24,6 +26,9 @@ pub data Ring {
 }
 
 pub fn ring_at(edit mesh: Mesh, start: Edge) -> Ring {
+  claim identical(mesh.records, old mesh.records)
+  claim old mesh.reads_match or not mesh.reads_match
+
   var ring = Ring {}, spoke = start
   for _ in 0..mesh.step_limit() {
     triangle = mesh.triangle(spoke)
@@ -44,6 +49,10 @@ pub fn ring_at(edit mesh: Mesh, start: Edge) -> Ring {
 
 // Leaves the hub at most four spokes, and returns one.
 pub fn shrink_ring(edit mesh: Mesh, start: Edge) -> Edge {
+  spec was = old mesh.records
+  claim if succeeds and mesh.reads_match and was.is_sound() { is_rearranged(was, mesh.records) }
+  claim old mesh.reads_match or not mesh.reads_match
+
   ring = ring_at(edit mesh, start)
   if ring.size <= 4 { return start }
 
@@ -53,6 +62,8 @@ pub fn shrink_ring(edit mesh: Mesh, start: Edge) -> Edge {
     // What's left of the ring is the new boundary, so its edges get ghosts.
     var ghost = first_ghost
     for _ in 4..ring_at(edit mesh, ghost).size {
+      invariant if mesh.reads_match and was.is_sound() { is_rearranged(was, mesh.records) }
+
       ghost = flip_upright(edit mesh, mesh.twin(ghost.previous()))
     }
 
@@ -71,6 +82,10 @@ pub fn shrink_ring(edit mesh: Mesh, start: Edge) -> Edge {
 // `before` is the triangle that leads to the arc, and the result is the one that leads away from
 // it. Neither is changed.
 fn fill(edit mesh: Mesh, before: Edge, count: Int) -> Edge {
+  spec was = old mesh.records
+  claim if succeeds and mesh.reads_match and was.is_sound() { is_rearranged(was, mesh.records) }
+  claim old mesh.reads_match or not mesh.reads_match
+
   if count <= 1 { return mesh.twin(before.previous()) }
 
   seam = fill(edit mesh, before, count / 2)
@@ -82,8 +97,14 @@ fn fill(edit mesh: Mesh, before: Edge, count: Int) -> Edge {
 // Joins the two filled arcs that meet at `seam`, by cutting the Delaunay ear on the edge between
 // them until there's none, or it holds the hub. Returns the triangle that's then between them.
 fn sew(edit mesh: Mesh, before: Edge, seam: Edge, after: Edge) -> Edge {
+  spec was = old mesh.records
+  claim if succeeds and mesh.reads_match and was.is_sound() { is_rearranged(was, mesh.records) }
+  claim old mesh.reads_match or not mesh.reads_match
+
   var base = seam
   for _ in 0..mesh.step_limit() {
+    invariant if mesh.reads_match and was.is_sound() { is_rearranged(was, mesh.records) }
+
     earlier = ear_corner(edit mesh, base, :earlier, before)
     later = ear_corner(edit mesh, base, :later, after)
     triangle = mesh.triangle(base)
@@ -108,7 +129,13 @@ type Way = earlier | later
 // Returns the next neighbor that way, if it comes before `end` and makes an ear with the base's
 // edge of the ring. First it puts back any ears there that have the base in their circles.
 fn ear_corner(edit mesh: Mesh, base: Edge, way: Way, end: Edge) -> Location? {
+  spec was = old mesh.records
+  claim if succeeds and mesh.reads_match and was.is_sound() { is_rearranged(was, mesh.records) }
+  claim old mesh.reads_match or not mesh.reads_match
+
   for _ in 0..mesh.step_limit() {
+    invariant if mesh.reads_match and was.is_sound() { is_rearranged(was, mesh.records) }
+
     triangle = mesh.triangle(base)
     (spoke, across) = match way {
       :earlier => (triangle.ab.next(), triangle.c)
@@ -130,24 +157,40 @@ fn ear_corner(edit mesh: Mesh, base: Edge, way: Way, end: Edge) -> Location? {
 
 // The corners run counterclockwise around some area, or they're a ghost's.
 pub fn has_area(a: Corner, b: Corner, c: Corner) -> Bool {
+  claim result == is_upright(a, b, c)
+
   (some(p), some(q), some(r)) = (a, b, c) else return true
   turn(p.at, q.at, r.at) > 0
 }
 
 // Flips an edge, and folds nothing.
 fn flip_upright(edit mesh: Mesh, edge: Edge) -> Edge {
+  spec was = old mesh.records
+  claim if succeeds and mesh.reads_match and was.is_sound() { is_rearranged(was, mesh.records) }
+  claim old mesh.reads_match or not mesh.reads_match
+
   flipped = flip_to_flat(edit mesh, edge)
   triangle = mesh.triangle(flipped)
   if not has_area(triangle.a, triangle.b, triangle.c) { fail would_fold(edge) }
+  proof if mesh.reads_match { upright_from_any_edge(mesh.records, flipped) }
   flipped
 }
 
 // Flips an edge, and folds nothing but perhaps the triangle that it returns.
 pub fn flip_to_flat(edit mesh: Mesh, edge: Edge) -> Edge {
+  spec was = old mesh.records
+  claim if succeeds and mesh.reads_match and was.is_sound() {
+    mesh.records.is_sound_except(result) and mesh.records.has_points_of(was)
+  }
+
+  claim old mesh.reads_match or not mesh.reads_match
+
   near = mesh.triangle(edge)
   far = mesh.triangle(near.ab)
   if near.c?.at == far.c?.at or not has_area(near.c, far.c, near.b) { fail would_fold(edge) }
-  flip(edit mesh, edge, near, far)
+  flipped = flip(edit mesh, edge, near, far)
+  proof if mesh.reads_match and was.is_sound() { flip_folds_one(was, mesh.records, edge, flipped) }
+  flipped
 }
 
 fn would_fold(edge: Edge) -> Damaged { damaged(edge, "would be folded over by a flip") }

@@ -1,14 +1,26 @@
 // Takes a point out, by flipping its edges away until it has three neighbors, and then merging its
 // three triangles into one.
+import ./edits { is_merge, merge_keeps_sound }
 import ./fan { flip_to_flat, has_area, ring_at, shrink_ring }
 import ./geometry { Location }
 import ./insert { needs_flip, real_count }
 import ./mesh { Mesh }
 import ./record { Edge, damaged }
+import ./soundness { keeps_other_points }
 import ./walk { finite, locate }
 
 // Returns false if the mesh has no point there.
 pub fn remove(edit mesh: Mesh, at: Location) -> Bool {
+  spec was = old mesh.records
+  claim if succeeds and mesh.reads_match and was.is_sound() { mesh.records.is_sound() }
+  claim if succeeds and mesh.reads_match and was.is_sound() and old mesh.summary.points > 2 {
+    keeps_other_points(was, mesh.records, at)
+  }
+
+  claim if succeeds and not result {
+    identical(mesh.records, was) and mesh.summary == old mesh.summary
+  }
+
   if mesh.summary.points < 2 {
     if mesh.summary.only_point?.at != at { return false }
     mesh.summary.only_point = none
@@ -27,6 +39,10 @@ pub fn remove(edit mesh: Mesh, at: Location) -> Bool {
 
 // Two points have one edge, with a ghost on each side. The one that stays goes in the summary.
 fn remove_last_edge(edit mesh: Mesh, spoke: Edge) {
+  spec was = old mesh.records
+  claim if succeeds and mesh.reads_match and was.is_sound() { mesh.records.is_sound() }
+  claim old mesh.reads_match or not mesh.reads_match
+
   ghost = mesh.triangle(spoke)
   if ghost.bc != ghost.ab.previous() or ghost.ca != ghost.ab.next() {
     fail damaged(spoke, "is missing from the count of points")
@@ -39,6 +55,13 @@ fn remove_last_edge(edit mesh: Mesh, spoke: Edge) {
 
 // Returns one of the three. Its triangle may be flat or folded, but the merge takes that away.
 fn leave_three_spokes(edit mesh: Mesh, start: Edge) -> Edge {
+  spec was = old mesh.records
+  claim if succeeds and mesh.reads_match and was.is_sound() {
+    mesh.records.is_sound_except(result) and mesh.records.has_points_of(was)
+  }
+
+  claim old mesh.reads_match or not mesh.reads_match
+
   spoke = shrink_ring(edit mesh, start)
   near = mesh.triangle(spoke)
   match ring_at(edit mesh, spoke).size {
@@ -62,6 +85,13 @@ fn leave_three_spokes(edit mesh: Mesh, start: Edge) -> Edge {
 
 // Turns the triangles hpq, hqr and hrp around the hub h into rpq, in the first one's record.
 fn merge(edit mesh: Mesh, spoke: Edge, hub: Location) {
+  spec was = old mesh.records
+  claim if succeeds and mesh.reads_match and was.is_sound_except(spoke) {
+    mesh.records.is_sound() and keeps_other_points(was, mesh.records, hub)
+  }
+
+  claim old mesh.reads_match or not mesh.reads_match
+
   first = mesh.triangle(spoke)
   second = mesh.triangle(first.ca)
   third = mesh.triangle(second.ca)
@@ -75,6 +105,10 @@ fn merge(edit mesh: Mesh, spoke: Edge, hub: Location) {
   mesh.join(spoke.previous(), second.bc)
   mesh.remove_triangle(first.ca)
   mesh.remove_triangle(second.ca)
+  proof if mesh.reads_match and was.is_sound_except(spoke) {
+    prove is_merge(was, mesh.records, spoke)
+    merge_keeps_sound(was, mesh.records, spoke, hub)
+  }
 
   mesh.recent = spoke
   mesh.summary.start_page = spoke.page

@@ -1,5 +1,5 @@
 // What a mesh's records hold, as proofs see it, and the rules that they have to keep.
-import ./geometry { Point, double_area }
+import ./geometry { Location, Point, double_area }
 import ./mesh { Triangle }
 import ./page { PageNumber }
 import ./record { Corner, Edge, has_slot }
@@ -176,4 +176,16 @@ pub spec fn adds_point(was: Records, now: Records, point: Point) -> Bool {
   now.has_point(point) and every other: Point {
     other.at == point.at or now.has_point(other) == was.has_point(other)
   }
+}
+
+// At any other location, no point has come, gone or changed its height.
+pub spec fn keeps_other_points(was: Records, now: Records, at: Location) -> Bool {
+  every other: Point {
+    other.at == at or now.has_point(other) == was.has_point(other)
+  }
+}
+
+// The mesh is still sound, and has the same points with the same heights.
+pub spec fn is_rearranged(was: Records, now: Records) -> Bool {
+  now.is_sound() and now.has_points_of(was)
 }
