@@ -177,6 +177,7 @@ pub proof fn merge_keeps_links(was: Records, now: Records, hp: Edge) {
     if now.has(edge) { now.is_linked(edge) }
   } by {
     if not is_in(edge, patch) {
+      // Only the three outer edges have twins outside the patch.
       prove was.is_linked(edge)
       if is_in(was.twin(edge), patch) {
         prove was.twin(edge) == hp.next()
@@ -210,6 +211,8 @@ proof fn merge_keeps_points(was: Records, now: Records, hp: Edge, hub: Location)
   prove is_joined(was, hq)
   prove is_joined(was, hr)
   prove not same_triangle(hp, hq) and not same_triangle(hr, hp)
+
+  // Apart from the hub, the three old triangles have just the new one's corners.
   corners_are_points(was, hp)
   corners_are_points(was, hq)
   corners_are_points(was, hr)

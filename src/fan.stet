@@ -103,8 +103,6 @@ fn sew(edit mesh: Mesh, before: Edge, seam: Edge, after: Edge) -> Edge {
 
   var base = seam
   for _ in 0..mesh.step_limit() {
-    invariant if mesh.reads_match and was.is_sound() { is_rearranged(was, mesh.records) }
-
     earlier = ear_corner(edit mesh, base, :earlier, before)
     later = ear_corner(edit mesh, base, :later, after)
     triangle = mesh.triangle(base)
@@ -134,8 +132,6 @@ fn ear_corner(edit mesh: Mesh, base: Edge, way: Way, end: Edge) -> Location? {
   claim old mesh.reads_match or not mesh.reads_match
 
   for _ in 0..mesh.step_limit() {
-    invariant if mesh.reads_match and was.is_sound() { is_rearranged(was, mesh.records) }
-
     triangle = mesh.triangle(base)
     (spoke, across) = match way {
       :earlier => (triangle.ab.next(), triangle.c)

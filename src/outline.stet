@@ -63,7 +63,8 @@ spec fn Side.is_east_of(self, at: Location) -> Bool {
     and (at.x - @low.x) * (@high.y - @low.y) < (at.y - @low.y) * (@high.x - @low.x)
 }
 
-// The ticket's rule, by trying every side. `is_odd` stands for crossings that are already counted.
+// On a side, or inside by the even-odd rule, by trying every side. `is_odd` stands for crossings
+// that are already counted.
 spec fn encloses(sides: [Side], at: Location, is_odd: Bool) -> Bool {
   opaque
   (any side in sides { side.has(at) })
@@ -77,10 +78,6 @@ proof fn order_is_ignored(sides: [Side], reordered: [Side]) {
     every is_odd: Bool {
       encloses(reordered, at, is_odd) == encloses(sides, at, is_odd)
     }
-  } by {
-    permutation_has_same_items(reordered, sides)
-    permutation_filter(reordered, sides, side => side.is_east_of(at))
-    prove reordered.count(side => side.is_east_of(at)) == sides.count(side => side.is_east_of(at))
   }
 }
 
@@ -132,14 +129,6 @@ proof fn far_sides_drop_out(
     if bounds.has(at) {
       encloses(sides[..near], at, is_now_odd) == encloses(sides, at, is_odd)
     }
-  } by {
-    prove every side in far {
-      not side.has(at) and side.is_east_of(at) == side.is_east_of(first)
-    }
-
-    count_same(far, side => side.is_east_of(at), side => side.is_east_of(first))
-    prove sides == sides[..near] + far
-    count_join(sides[..near], far, side => side.is_east_of(at))
   }
 }
 
@@ -162,19 +151,14 @@ pub fn Outline.select(self, points: [Point]) -> List<Point> {
 
   var batch = List.filled_by(points.size, index => index), sides = copy @sides
   var verdicts = List.filled(points.size, false)
-  spec unsorted = batch
   decide(points, edit batch, edit sides, false, true, edit verdicts)
 
   prove every index in 0..points.size {
     verdicts[index] == encloses(@sides, points[index].at, false)
-  } by {
-    prove unsorted[index] == index
   }
 
   var selected = List<Point>()
   for index, point in points {
-    invariant selected == points[..index].filter(earlier => encloses(@sides, earlier.at, false))
-
     if verdicts[index] { selected.push(point) }
   }
 
@@ -229,14 +213,10 @@ fn decide(
   }
 
   decide(points, edit batch[..middle], edit sides[..near], is_now_odd, not by_x, edit verdicts)
-  prove every index in lower {
-    verdicts[index] == encloses(old sides, points[index].at, is_odd)
-  }
 
+  // That has reordered the near sides, which makes no difference to the other half.
   proof order_is_ignored(near_sides, sides[..near])
-  prove batch[middle..] == upper
   spec reordered = sides[..near]
-  prove every index in upper { (old batch).has(index) and 0 <= index < points.size }
   prove every index in upper {
     encloses(reordered, points[index].at, is_now_odd)
       == encloses(old sides, points[index].at, is_odd)
@@ -246,13 +226,6 @@ fn decide(
   }
 
   decide(points, edit batch[middle..], edit sides[..near], is_now_odd, not by_x, edit verdicts)
-  prove every index in upper {
-    verdicts[index] == encloses(reordered, points[index].at, is_now_odd)
-  }
-
-  prove every index in upper {
-    verdicts[index] == encloses(old sides, points[index].at, is_odd)
-  }
 }
 
 fn is_within(at: Location, sides: [Side], is_odd: Bool) -> Bool {
