@@ -33,6 +33,7 @@
 - Heights and crossings are rounded to the millimetre, with a half going to the even one. A crossing's height is that of the exact place where the line meets the edge, and its distance is measured to its rounded location. So at a cliff, two rows can have one location and different heights.
 - A section leaves out what's outside the surveyed area, but its distances still count from X1 Y1. It fails only if all of the line is outside.
 - With `--step`, there are rows only at multiples of the step, so the line's end may have none. Each has the height that `height` gives for its printed location. If rounding puts that just outside the surface, as it can along the boundary, the height is read off the straight line between the plain section's rows.
+- Models from before `remove` existed still open. Once this version has made or changed a model, that older program reports it as damaged.
 - `points` and `triangles` print in the order that they're stored.
 - Commands that read share a model. An `add` or a `remove` reads all of its input, then waits until it has the model alone, and the others wait for it.
 - The first command after a kill needs to be able to write the model's folder, even if it only reads. Until then the journal is part of the model, so copy the whole folder.
