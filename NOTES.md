@@ -1,17 +1,20 @@
 # Notes
 
 ## Open questions about the spec
-- **Does a repeated corner count toward an outline's 3 to 10,000?** It "does no harm", so it never causes a refusal. Every line with a corner counts toward the 3, so an outline may be just a line or a spot. A corner that repeats the one before it, or closes the outline by repeating the first, doesn't count toward the 10,000.
+- **What if `shift --within` lands a chosen point exactly on one that isn't chosen?** The ticket doesn't say, and doesn't list it as a refusal. It's treated as a repeated location (rule 4), as loading the moved points would be: the location takes the moved point's height, and the model has one point fewer. The old height is lost without a message, and shifting back doesn't restore it.
+- **Do the triangles really go with the points?** The ticket says that their corners do, but moving only some corners could fold a triangle or put a point in its circle. Rule 1 comes first, so after `shift --within` the triangles are those of a new model of the same points. They keep their corners wherever that allows, and always when the whole model moves or only heights change.
 
 ## Rules that must always hold
 1. My triangles never overlap or leave gaps, and no point lies inside a triangle's surrounding circle.
 2. If one triangle names another as its neighbor, that one names it back.
 3. Every flip is decided by exact whole-number tests, and the flips always come to an end.
 4. Surveying a location again changes its height, and adds no point.
-5. After any kill, power cut or disk failure, I have the surface from before the `add` or `remove`, or the one from after it. If it said that it was done, I have the one from after. Nobody ever sees a reach that `--replace` has cleared and not yet refilled.
+5. After any kill, power cut or disk failure, I have the surface from before the `add`, `remove` or `shift`, or the one from after it. If it said that it was done, I have the one from after. Nobody ever sees a reach that `--replace` has cleared and not yet refilled.
 6. A reported height is the height of the surface at that place, and never comes from a damaged page.
-7. I can work with a model, or a survey, that's far larger than my memory, and a command holds about as much as `--memory` says, beyond any outline, however many points go.
-8. After any removal or replacement, my points, triangles, heights and sections are exactly those of a new model given only the remaining points, ties included. Only the printing order may differ.
+7. I can work with a model, or a survey, that's far larger than my memory, and a command holds about as much as `--memory` says, beyond any outline, however many points go or move.
+8. After any removal, replacement or shift, my points, triangles, heights and sections are exactly those of a new model given only the points that I then have, ties included. Only the printing order may differ.
+9. In a shift, each chosen point moves once, by exactly the amounts given, and no other point moves.
+10. Shifting a whole model, and then shifting it back, gives me the same points, triangles, heights and sections as before.
 
 ## Other rules
 - Locations and heights are metres, kept as whole millimetres. A number with a finer digit is refused.
@@ -23,21 +26,25 @@
 - If a survey repeats a location, its last height counts. Each repeat is counted as "updated", even if the height is the same.
 - `remove` counts a location as "not found" if the model lacks it or an earlier line took it out, and still exits with 0.
 - A point is within an outline if it's exactly on a side, or inside by the even-odd rule. The last corner joins the first.
+- A repeated corner never causes a refusal. Every line with a corner counts toward an outline's least of 3, so it may be just a line or a spot. A corner that repeats the one before it, or closes the outline by repeating the first, doesn't count toward the 10,000.
 - `add --replace` counts "added" and "updated" as a plain `add` would. "Removed" is the old points within the outline that the survey doesn't measure again. It refuses a survey with no points.
 - `remove --within` doesn't read standard input, and refuses a LIST, even `-`.
+- `shift` counts the chosen points as "moved", even if all three amounts are zero, and exits with 0 if there are none. It doesn't read standard input.
+- A shift is refused, with the word "range", if a chosen point would end up beyond the limits. Ending on a limit is fine. The amounts have no limit of their own.
 - Every message about an outline has the word "outline", including when its file can't be read.
 - The file never shrinks, and `info` counts its empty pages too. A page that removals have emptied is used again anywhere, and room in any other page is used by points that are added nearby. Replacing all of a model twenty times, with surveys of one size, leaves it at most twice as large as after the first time.
-- Removing a few listed points touches only the pages on the way to them and around them. A command with an outline reads the whole model.
-- An `add` or a `remove` that fails or is killed at its very end may still have happened. Running it again is safe.
+- Removing a few listed points touches only the pages on the way to them and around them. A command with an outline reads the whole model, and so does any shift.
+- A change that fails or is killed at its very end, or whose output is lost, may still have happened. Running an `add` or a `remove` again is safe. Running a `shift` again would move the points twice, so look at one of them first.
 - While all the points are on one line, there are no triangles, and there are heights only on that line, between its ends.
 - Heights and crossings are rounded to the millimetre, with a half going to the even one. A crossing's height is that of the exact place where the line meets the edge, and its distance is measured to its rounded location. So at a cliff, two rows can have one location and different heights.
 - A section leaves out what's outside the surveyed area, but its distances still count from X1 Y1. It fails only if all of the line is outside.
 - With `--step`, there are rows only at multiples of the step, so the line's end may have none. Each has the height that `height` gives for its printed location. If rounding puts that just outside the surface, as it can along the boundary, the height is read off the straight line between the plain section's rows.
 - Models from before `remove` existed still open. Once this version has made or changed a model, that older program reports it as damaged.
 - `points` and `triangles` print in the order that they're stored.
-- Commands that read share a model. An `add` or a `remove` reads all of its input, then waits until it has the model alone, and the others wait for it.
+- Commands that read share a model. An `add`, a `remove` or a `shift` reads all of its input, then waits until it has the model alone, and the others wait for it. A shift only chooses its points once it has its turn.
 - The first command after a kill needs to be able to write the model's folder, even if it only reads. Until then the journal is part of the model, so copy the whole folder.
 - A model isn't safe to copy while it's being changed. A copy that mixes old and new pages, or has another change's journal, can give wrong answers without a warning.
 - A damaged page, or a lost journal, is reported and isn't repaired. Output that was printed before the damage was reached is right, but incomplete.
-- Beyond `--memory`, an `add` or a `remove` keeps one bit for each page that the model had, which is 32 KiB for each GiB.
+- Beyond `--memory`, an `add`, a `remove` or a `shift` keeps one bit for each page that the model had, which is 32 KiB for each GiB.
 - Sorting a large survey, or many points to remove, takes 20 bytes for each point in the model's folder, until the command ends. It takes 40 for a while if `--memory` is so small that the sort needs several passes.
+- `shift --within` sorts its points twice, so it takes up to twice that room. Shifting a whole model sorts nothing, but its journal grows as large as the model.
