@@ -6,6 +6,7 @@ import ./insert { insert }
 import ./mesh { Mesh }
 import ./page_cache { Capacity }
 import ./plain { key, point }
+import ./scan
 
 pub fn mesh_of(survey: [Point], cache_pages: Capacity = 64) -> Mesh {
   io.remove_tree("model")
@@ -32,6 +33,12 @@ pub fn circle() -> List<Point> {
   }
 
   points
+}
+
+pub fn stored_points(edit built: Mesh) -> List<Point> {
+  var found = List<Point>()
+  scan.each_point(edit built, p => found.push(p))
+  found.sorted_by(p => key(p))
 }
 
 // The real triangles, in the order that `plain.triangles` gives them.

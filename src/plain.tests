@@ -139,3 +139,15 @@ pub fn is_within(corners: [Point], p: Point) -> Bool {
 
   crossings % 2 == 1
 }
+
+// The chosen points are taken out, and surveyed again where the sums put them.
+pub fn shifted(
+  points: [Point],
+  is_chosen: fn(Point) -> Bool,
+  x: Int,
+  y: Int,
+  up: Int,
+) -> List<Point> {
+  moved = points.filter(p => is_chosen(p)).map(p => point(p.at.x + x, p.at.y + y, p.height + up))
+  distinct_points(points.filter(p => not is_chosen(p)) + moved)
+}

@@ -1,20 +1,13 @@
 import random
 import system { FakeDisk }
 import ./audit { audit }
-import ./fixtures { circle, mesh_of, scattered, stored_triangles }
+import ./fixtures { circle, mesh_of, scattered, stored_points, stored_triangles }
 import ./geometry { Point }
 import ./insert { insert }
 import ./page { Damaged }
-import ./plain { GridPoint, key, on_grid, point }
-import ./scan
+import ./plain { GridPoint, on_grid, point }
 
 with Fs, Disk, FileInfo, FileControl = FakeDisk.new()
-
-fn stored_points(edit built: Mesh) -> List<Point> {
-  var found = List<Point>()
-  scan.each_point(edit built, p => found.push(p))
-  found.sorted_by(p => key(p))
-}
 
 // A removal picks one of the points that are there, or any location.
 type Change = add(GridPoint) | remove_stored(u8) | remove_at(GridPoint)
