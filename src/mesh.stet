@@ -51,6 +51,8 @@ pub fn Mesh.open(path: Path, access: Access, cache_pages: Capacity) -> Mesh {
 
 pub fn Mesh.commit(take self) { (take @pages).commit(bytes.encode(@summary)) }
 
+pub fn Mesh.abandon(take self) { (take @pages).abandon() }
+
 // The number of pages, including the header. Triangles are in the rest.
 pub fn Mesh.page_count(self) -> Int { @pages.page_count }
 

@@ -67,6 +67,8 @@ pub fn PageCache.commit(take self, root: [u8]) {
   (take @file).commit(@page_count, root)
 }
 
+pub fn PageCache.abandon(take self) { (take @file).abandon() }
+
 inline fn PageCache.find(edit self, number: PageNumber) -> Size {
   var index = @hints[number % hint_count]
   if @frames.get(index)?.page.number != number {

@@ -218,3 +218,10 @@ pub fn PageFile.commit(take self, page_count: PageCount, root: [u8]) {
 
   settle(@folder, @file, Header { page_count, root: copy root })
 }
+
+// Undoes the change now, and doesn't leave its journal for the next command to deal with.
+pub fn PageFile.abandon(take self) {
+  require @journal is not none
+
+  recover(@folder)
+}

@@ -56,6 +56,14 @@ test "a change that isn't committed is undone, to the byte" {
   expect io.read("model/terrain.mesh") == before
 }
 
+test "an abandoned change leaves the folder as it was" {
+  make_old_model()
+  before = io.read(mesh_path)
+  file = if each(false, true) { start_change() } else { PageFile.open("model", :read_write) }
+  file.abandon()
+  expect io.list_names("model") == ["terrain.mesh"] and io.read(mesh_path) == before
+}
+
 test "a power cut in a change, and another in its recovery, leave the old pages or the new" {
   make_old_model()
   Disk.garbles_torn_writes = true
