@@ -15,6 +15,7 @@ import ./profile
 import ./remove { remove }
 import ./scan
 import ./section { Line }
+import ./shift { Offset, OutOfRange, shift_all }
 import ./sorter { Sorter }
 import ./surface { height_at }
 import ./survey { BadLine, Metres, metres, point_text }
@@ -34,6 +35,8 @@ type Command =
   | add(model: cli.File, survey: cli.FileOrDash?, Resurvey)
   // take out lines of "x y", or the points within an outline, all or none
   | remove(model: cli.File, list: cli.FileOrDash?, Area)
+  // add DX, DY and DZ to each point's x, y and height, all or none
+  | shift(model: cli.File, dx: Amount, dy: Amount, dz: Amount)
   | height(model: cli.File, x: Ordinate, y: Ordinate)  // print the height at a location
   // print "distance x y height" wherever the line meets an edge, and at its ends
   | section(model: cli.File, x1: Ordinate, y1: Ordinate, x2: Ordinate, y2: Ordinate, Spacing)
@@ -77,6 +80,17 @@ Ordinate is Shown, FromText {
 
 fn location(x: Ordinate, y: Ordinate) -> Location {
   Location { x: x.millimetres, y: y.millimetres }
+}
+
+// How far to shift. It's where the points end up that has to be within the limits.
+data Amount { millimetres: Int }
+
+Amount is Shown, FromText {
+  misfit = "must be metres, to the millimetre, and within range"
+
+  fn text(self) -> Text { "{metres(@millimetres)}" }
+
+  fn read(text: Str) -> Amount? { Amount { millimetres: (try Metres.read(text)).units } }
 }
 
 const least_memory = 2 * page_size
@@ -212,6 +226,22 @@ fn remove_all(edit terrain: Mesh, take going: Sorter) -> Int {
   removed
 }
 
+// Nothing is sorted, so the cache gets all of the memory.
+fn shift_model(model: cli.File, offset: Offset, memory: Memory) {
+  claim before Mesh.open(_, _, pages) { pages == memory.bytes / page_size }
+  claim before io.with_stdout(_) { Mesh.commit returned _ }
+
+  var terrain = Mesh.open(model.path(), :read_write, memory.bytes / page_size)
+  moved = terrain.summary.points
+  shift_all(edit terrain, offset) catch OutOfRange(refusal) {
+    terrain.abandon()
+    fail refusal
+  }
+
+  terrain.commit()
+  print_line("{moved} moved")
+}
+
 fn print_points(model: cli.File, within: cli.File?, memory: Memory) {
   page_file.require_model(model.path())
   reach = within.map(file => outline.read(file.path()))
@@ -238,8 +268,8 @@ fn run(options: Options) {
   claim before PageCache.new(_, pages) { pages * page_size <= options.memory.bytes }
   claim before Sorter.new(_, bytes, _) { bytes <= options.memory.bytes }
 
-  // Only `insert` and `remove`, which are proved to keep the mesh sound, write a record.
-  claim never uses PageCache.change except [insert, remove]
+  // Only these three, which are proved to keep the mesh sound, write a record.
+  claim never uses PageCache.change except [insert, remove, shift_all]
 
   // All output goes through calls that fail if it's lost.
   claim Console.print never called
@@ -255,6 +285,10 @@ fn run(options: Options) {
       (_, none) => remove_listed(model, list, memory)
       (none, some(within)) => remove_within(model, within, memory)
       (some(_), some(_)) => fail Refusal.list_and_outline
+    }
+    :shift(model, dx, dy, dz) => {
+      offset = Offset { x: dx.millimetres, y: dy.millimetres, height: dz.millimetres }
+      shift_model(model, offset, memory)
     }
     :height(model, x, y) => {
       var terrain = open_to_read(model, memory)
@@ -303,6 +337,10 @@ fn main() -> u8 {
       OutlineProblem(:corner_count) => io.report(2, "terrain: an outline needs 3 to 10,000 corners")
       OutlineProblem(:unreadable(failure)) =>
         io.report(3, "terrain: the outline can't be read: {failure}")
+      OutOfRange(refusal) => io.report(
+        2,
+        "terrain: the point {system.unquoted_line(point_text(refusal.point))} would go out of range",
+      )
       Refusal(refusal) => io.report(2, "terrain: {refusal.message}")
       FolderProblem(:no_model) =>
         io.report(2, "terrain: that folder has no model, so create one first")

@@ -353,6 +353,84 @@ test "replacing all of a model twenty times doesn't double its file" with scenar
   })
 }
 
+fn out_of_range(point: Str) -> CommandResult {
+  refusal(2, "the point {point} would go out of range")
+}
+
+test "nothing, one point or a line can be shifted, whatever is on standard input" with scenarios {
+  with_model("", () => {
+    expect output("shift m 9e9 0 -9e9", "nonsense") == "0 moved\n"
+    _ = output("add m", "1 1 5\n")
+    expect output("shift m -1 -.5 +0.001") == "1 moved\n"
+    expect output("points m") == "0.000 0.500 5.001\n"
+    _ = output("add m", "2 0.5 7\n4 0.5 1\n")
+    expect output("shift m 2 0 0", "9 9 9\n") == "3 moved\n"
+    expect output("shift m 0 0 0") == "3 moved\n"
+    expect output("height m 5 0.5") == "4.000\n" and run_command("height m 1 0.5").exit_code == 1
+    expect output("check m").starts_with("sound")
+  })
+}
+
+test "a model can be shifted from one limit to the other, and no further" with scenarios {
+  with_model("-1e9 1e9 -1e6\n" + each("", "-1e9 999999999 -1e6\n"), () => {
+    expect output("shift m 2e9 0 2e6").ends_with(" moved\n")
+    before = read_file_bytes("m/terrain.mesh")
+    for amounts in [
+      "0.001 0 0", "0 0.001 0", "0 0 0.001", "0 0 -2000000.001", "9e15 0 0", "1e30 0 0",
+    ] {
+      result = run_command("shift m {amounts}")
+      expect result.exit_code == 2 and result.stdout == "" and result.stderr.contains("range")
+      expect read_file_bytes("m/terrain.journal") is none
+      expect read_file_bytes("m/terrain.mesh") == before
+    }
+
+    expect output("height m 1e9 1e9") == "1000000.000\n"
+  })
+}
+
+test "a shift with a missing or bad amount changes nothing" with scenarios {
+  with_model(pyramid, () => {
+    before = read_file_bytes("m/terrain.mesh")
+    for amounts in [
+      "", "1 1", "x 1 1", "1 nan 1", "1 1 0.0001", "-1.0005 1 1", "1,5 1 1", "1 1 1 1",
+    ] {
+      result = run_command("shift m {amounts}")
+      expect result.exit_code == 2 and result.stdout == ""
+    }
+
+    expect run_command("shift m 0 0 999980.001") == out_of_range("5.000 5.000 20.000")
+    expect read_file_bytes("m/terrain.mesh") == before
+    expect run_command("shift other 1 1 1")
+      == refusal(2, "that folder has no model, so create one first")
+  })
+}
+
+test "a model that's shifted and shifted back reads as it did" (
+  grid: List<GridPoint>,
+  x: i32,
+  y: i32,
+  up: i16,
+  at: (Near, Near),
+) with scenarios {
+  place = "{metres(at.0)} {metres(at.1)}"
+  commands = [
+    "points m",
+    "triangles m",
+    "height m {place}",
+    "section m 0 0 {place}",
+    "section m {place} 0.015 0 --step 0.002",
+  ]
+  with_model(lines_of(on_grid(grid, 3)), () => {
+    before = commands.map(command => run_command(command))
+    for sign in [1, -1] {
+      expect output("shift m {metres(sign * x)} {metres(sign * y)} {metres(sign * up)}")
+        == "{plain.distinct_points(on_grid(grid)).size} moved\n"
+    }
+
+    expect commands.map(command => run_command(command)) == before
+  })
+}
+
 // A zigzag, all of which is away from the origin.
 fn corners_text(count: Int) -> Text { List.filled_by(count, i => "{i + 1} {i % 2}\n").join("") }
 
@@ -409,7 +487,7 @@ test "a damaged page is reported, and isn't built on" with scenarios {
     write_file("m/terrain.mesh", stored)
     for command in [
       "add m", "remove m", "check m", "height m 1 1", "section m 0 0 1 1", "points m",
-      "triangles m",
+      "triangles m", "shift m 1 1 1",
     ] {
       expect run_command(command, input: "1 1 1\n")
         == refusal(4, "the model is damaged: page 1 is unreadable")
@@ -484,10 +562,18 @@ test "whatever fails, a reach is cleared and refilled, or left as it was" with s
   })
 }
 
+test "whatever fails, all of a model is shifted or none of it" with scenarios {
+  set_time_limit(300s)
+  with_model(survey_text(1, 70), () => {
+    check_all_or_nothing("--memory 8K shift m 1 -2 3", reads: readings)
+  })
+}
+
 table Concurrent | arguments: Str {
   add_east       | "add m east"
   add_west       | "--memory 8K add m west"
   remove_east    | "remove m east"
+  shift          | "shift m 7 0 1"
   read           | "triangles m"
   create         | "create m"
 }

@@ -21,6 +21,10 @@ pub fn Offset.apply(self, point: Point) -> Point {
 
 // Moves every point where it's stored. No triangle changes its shape, so none needs flipping.
 pub fn shift_all(edit mesh: Mesh, offset: Offset) {
+  claim if succeeds and mesh.reads_match and (old mesh.records).is_sound() {
+    mesh.records.is_sound()
+  }
+
   // Trying every point first saves writing pages that a refusal would have to put back.
   scan.each_point(edit mesh, point => { _ = offset.apply(point) })
 
