@@ -15,7 +15,7 @@ import ./profile
 import ./remove { remove }
 import ./scan
 import ./section { Line }
-import ./shift { Offset, OutOfRange, shift_all }
+import ./shift { Offset, OutOfRange, shift_all, shift_within }
 import ./sorter { Sorter }
 import ./surface { height_at }
 import ./survey { BadLine, Metres, metres, point_text }
@@ -36,7 +36,7 @@ type Command =
   // take out lines of "x y", or the points within an outline, all or none
   | remove(model: cli.File, list: cli.FileOrDash?, Area)
   // add DX, DY and DZ to each point's x, y and height, all or none
-  | shift(model: cli.File, dx: Amount, dy: Amount, dz: Amount)
+  | shift(model: cli.File, dx: Amount, dy: Amount, dz: Amount, Area)
   | height(model: cli.File, x: Ordinate, y: Ordinate)  // print the height at a location
   // print "distance x y height" wherever the line meets an edge, and at its ends
   | section(model: cli.File, x1: Ordinate, y1: Ordinate, x2: Ordinate, y2: Ordinate, Spacing)
@@ -226,14 +226,28 @@ fn remove_all(edit terrain: Mesh, take going: Sorter) -> Int {
   removed
 }
 
-// Nothing is sorted, so the cache gets all of the memory.
-fn shift_model(model: cli.File, offset: Offset, memory: Memory) {
-  claim before Mesh.open(_, _, pages) { pages == memory.bytes / page_size }
+// The points are chosen once it's this command's turn, so no other change can come in between.
+fn shift_points(model: cli.File, offset: Offset, within: cli.File?, memory: Memory) {
+  // The cache gets half of the memory, and two sorters get a quarter each.
+  claim before Sorter.new(_, bytes, _) { bytes == memory.bytes / 4 }
+  claim Sorter.new.calls.size <= 2
+  claim before Mesh.open(_, _, pages) { pages == memory.bytes / 2 / page_size }
+
+  // It's one change, so nobody sees points that have left and not yet arrived.
+  claim Mesh.open.calls.size <= 1
   claim before io.with_stdout(_) { Mesh.commit returned _ }
 
-  var terrain = Mesh.open(model.path(), :read_write, memory.bytes / page_size)
-  moved = terrain.summary.points
-  shift_all(edit terrain, offset) catch OutOfRange(refusal) {
+  page_file.require_model(model.path())
+  reach = within.map(file => outline.read(file.path()))
+  var terrain = Mesh.open(model.path(), :read_write, memory.bytes / 2 / page_size)
+  moved = {
+    if reach is some(chosen) {
+      shift_within(edit terrain, chosen, offset, model.path(), memory.bytes / 4)
+    } else {
+      shift_all(edit terrain, offset)
+      terrain.summary.points
+    }
+  } catch OutOfRange(refusal) {
     terrain.abandon()
     fail refusal
   }
@@ -286,9 +300,9 @@ fn run(options: Options) {
       (none, some(within)) => remove_within(model, within, memory)
       (some(_), some(_)) => fail Refusal.list_and_outline
     }
-    :shift(model, dx, dy, dz) => {
+    :shift(model, dx, dy, dz, area) => {
       offset = Offset { x: dx.millimetres, y: dy.millimetres, height: dz.millimetres }
-      shift_model(model, offset, memory)
+      shift_points(model, offset, area.within, memory)
     }
     :height(model, x, y) => {
       var terrain = open_to_read(model, memory)

@@ -357,6 +357,55 @@ fn out_of_range(point: Str) -> CommandResult {
   refusal(2, "the point {point} would go out of range")
 }
 
+test "a reach is corrected, and then the whole model gets a new datum" with scenarios {
+  with_model("0 0 10\n30 0 10\n30 20 12\n0 20 12\n5 10 4\n17 12 5\n", () => {
+    write_file("reach", "2 10\n25 10\n25 15\n2 15\n")
+    expect output("shift m 0.5 -1 -0.25 --within reach") == "2 moved\n"
+    expect output("section m -2 9 32 9").lines() == [
+      "2.000 0.000 9.000 10.900",
+      "7.500 5.500 9.000 3.750",
+      "16.318 14.318 9.000 5.705",
+      "21.773 19.773 9.000 5.705",
+      "32.000 30.000 9.000 10.900",
+    ]
+
+    expect output("shift m 0 0 1 --within reach") == "1 moved\n"
+    result = run_command("shift m 0 0 999988.001")
+    expect result.exit_code == 2 and result.stdout == "" and result.stderr.contains("range")
+    expect output("shift m 500000 5400000 -0.312") == "6 moved\n"
+    expect output("section m 500017.5 5399990 500017.5 5400030").lines() == [
+      "10.000 500017.500 5400000.000 9.688",
+      "21.000 500017.500 5400011.000 5.438",
+      "30.000 500017.500 5400020.000 11.688",
+    ]
+  })
+}
+
+test "a point that lands on one that stays gives it its height, and adds no point" with scenarios {
+  with_model("0 0 1\n1 0 2\n2 0 3\n", () => {
+    write_file("reach", "0 0\n1 0\n1 1\n")
+    expect output("shift m 1 0 0.5 --within reach") == "2 moved\n"
+    expect sorted_output("points m") == ["1.000 0.000 1.500", "2.000 0.000 2.500"]
+    expect output("info m").starts_with("points 2\n")
+  })
+}
+
+test "only the chosen points have to stay in range" with scenarios {
+  with_model(pyramid + "1e9 0 1e6\n", () => {
+    before = read_file_bytes("m/terrain.mesh")
+    write_file("reach", pyramid)
+    write_file("nowhere", "1 2\n2 2\n1 3\n")
+    expect run_command("shift m 1 0 999980.001 --within reach")
+      == out_of_range("5.000 5.000 20.000")
+    expect read_file_bytes("m/terrain.journal") is none
+    expect output("shift m 9e9 9e9 9e9 --within nowhere") == "0 moved\n"
+    expect output("shift m 0 0 0 --within reach") == "5 moved\n"
+    expect read_file_bytes("m/terrain.mesh") == before
+    expect output("shift m 1 0 999980 --within reach") == "5 moved\n"
+    expect output("height m 6 5") == "1000000.000\n"
+  })
+}
+
 test "nothing, one point or a line can be shifted, whatever is on standard input" with scenarios {
   with_model("", () => {
     expect output("shift m 9e9 0 -9e9", "nonsense") == "0 moved\n"
@@ -451,7 +500,8 @@ test "an outline has 3 to 10,000 corners, and a repeated one does no harm" with 
 }
 
 test "a bad outline is refused by name, and nothing changes" with scenarios {
-  command = each("points m --within", "remove m --within", "add m --replace")
+  command =
+    each("points m --within", "remove m --within", "add m --replace", "shift m 1 1 1 --within")
   with_model(pyramid, () => {
     before = read_file_bytes("m/terrain.mesh")
     write_file("bad", "0 0\n20 0\n0 20\n1 1 x\n")
@@ -569,6 +619,14 @@ test "whatever fails, all of a model is shifted or none of it" with scenarios {
   })
 }
 
+test "whatever fails, all of a reach is shifted or none of it" with scenarios {
+  set_time_limit(300s)
+  with_model(survey_text(1, 40), () => {
+    write_file("reach", "0 0\n0.1 0\n0.1 0.06\n0 0.06\n")
+    check_all_or_nothing("--memory 8K shift m 0.01 0.02 3 --within reach", reads: readings)
+  })
+}
+
 table Concurrent | arguments: Str {
   add_east       | "add m east"
   add_west       | "--memory 8K add m west"
@@ -596,6 +654,18 @@ test "a command beside a replacement sees the reach before it or after it" with 
     write_file("reach", "5 0\n15 0\n15 10\n5 10\n")
     var commands: List<Str> = ["add m west --replace reach", second.arguments]
     if not is_replacement_first { commands.reverse() }
+    check_concurrent(commands[0], commands[1], reads: ["triangles m", "check m"])
+  })
+}
+
+test "a shift chooses its points from the model as it is when its turn comes" with scenarios {
+  other = each("add m east", "shift m 7 0 1", "shift m 1 0 0 --within reach", "triangles m")
+  is_shift_first = each(false, true)
+  with_model(pyramid, () => {
+    write_file("east", "12 5 1\n5 5 30\n")
+    write_file("reach", "5 0\n15 0\n15 10\n5 10\n")
+    var commands: List<Str> = ["shift m -2 1 3 --within reach", other]
+    if not is_shift_first { commands.reverse() }
     check_concurrent(commands[0], commands[1], reads: ["triangles m", "check m"])
   })
 }

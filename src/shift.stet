@@ -1,7 +1,11 @@
 // Moves points by a constant amount.
 import ./geometry { Coordinate, Height, Location, Point }
+import ./insert { insert }
 import ./mesh { Mesh }
+import ./outline { Outline }
+import ./remove { remove }
 import ./scan
+import ./sorter { Sorter }
 
 // What's added to each point, in millimetres.
 pub data Offset { x: Int, y: Int, height: Int }
@@ -36,4 +40,32 @@ pub fn shift_all(edit mesh: Mesh, offset: Offset) {
       }
     }
   }
+}
+
+// Moves the points within the outline, and returns their number. Each of two sorters gets
+// `sorting_bytes`, and may make a file in `folder`.
+//
+// Dragging their corners could fold triangles, so the points are removed and inserted again. All of
+// them leave before any arrives, since one may be going to where another is now.
+pub fn shift_within(
+  edit mesh: Mesh,
+  reach: Outline,
+  offset: Offset,
+  folder: Path,
+  sorting_bytes: Int,
+) -> Int {
+  var leaving = Sorter.new(folder, sorting_bytes, :removing)
+  var arriving = Sorter.new(folder, sorting_bytes, :inserting)
+  scan.each_point_within(edit mesh, reach, point => {
+    moved = offset.apply(point)
+    arriving.add(moved)
+
+    // Where only the height changes, inserting is enough.
+    if moved.at != point.at { leaving.add(point) }
+  })
+
+  count = arriving.count
+  leaving.finish().each_point(point => { _ = remove(edit mesh, point.at) })
+  arriving.finish().each_point(point => insert(edit mesh, point))
+  count
 }

@@ -63,3 +63,35 @@ test "no point moves if any one of them can't" {
   expect shift_all(edit built, Offset { x: 1, y: 1, height: 1 }) fails OutOfRange { .. }
   expect stored_triangles(edit built) == before
 }
+
+type Corners = List<GridPoint> where it.size >= 3
+type Short = Int where -3 <= it <= 3
+
+// On so small a grid, points often land on each other's places, and on points that stay.
+test "after a reach is shifted, the mesh is the one that a search of all triples finds" (
+  survey: List<GridPoint>,
+  shifts: List<(Corners, Short, Short, i8)>,
+) {
+  var points = plain.distinct_points(on_grid(survey)), built = mesh_of(on_grid(survey))
+  for (grid_corners, x, y, height) in shifts.first_items(3) {
+    corners = on_grid(grid_corners)
+    reach = Outline.new(corners.map(p => p.at))
+    expect shift_within(edit built, reach, Offset { x, y, height }, "model", 512)
+      == points.count(p => plain.is_within(corners, p))
+    points = plain.shifted(points, p => plain.is_within(corners, p), x, y, height)
+    _ = audit(edit built)
+    expect stored_points(edit built) == points
+    expect stored_triangles(edit built) == plain.triangles(points)
+  }
+}
+
+test "each point of a reach in many pages moves once, even if it stays within the outline" {
+  (x, y) = each((0, 0), (1, 0), (0, -1), (-17, 9), (500, 500))
+  (survey, corners) = (scattered(1, 1500, 50), scattered(2, 7, 60))
+  var built = mesh_of(survey, 8)
+  reach = Outline.new(corners.map(p => p.at))
+  expect shift_within(edit built, reach, Offset { x, y, height: 5 }, "model", 4096) > 100
+  _ = audit(edit built)
+  expect stored_points(edit built)
+    == plain.shifted(plain.distinct_points(survey), p => plain.is_within(corners, p), x, y, 5)
+}
