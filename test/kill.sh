@@ -55,3 +55,5 @@ kill_during add second
 kill_during add second --replace reach
 kill_during remove first
 kill_during remove --within reach
+kill_during shift 1000 -0.5 2
+kill_during shift 1000 -0.5 2 --within reach
