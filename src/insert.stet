@@ -26,6 +26,8 @@ pub fn insert(edit mesh: Mesh, point: Point) {
     only_sets_height(was, mesh.records, point) and mesh.summary == old mesh.summary
   }
 
+  claim old mesh.reads_match or not mesh.reads_match
+
   if mesh.summary.points < 2 {
     insert_without_edges(edit mesh, point)
     return

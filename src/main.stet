@@ -235,7 +235,7 @@ fn shift_points(model: cli.File, offset: Offset, within: cli.File?, memory: Memo
 
   // It's one change, so nobody sees points that have left and not yet arrived.
   claim Mesh.open.calls.size <= 1
-  claim before io.with_stdout(_) { Mesh.commit returned _ }
+  claim before io.with_stdout(_) { page_file.settle returned _ }
 
   page_file.require_model(model.path())
   reach = within.map(file => outline.read(file.path()))

@@ -113,7 +113,7 @@ pub fn Mesh.twin(edit self, edge: Edge) -> Edge {
   found
 }
 
-fn Mesh.used_slots(edit self, number: PageNumber) -> u64 {
+pub fn Mesh.used_slots(edit self, number: PageNumber) -> u64 {
   claim identical(@records, old @records)
   claim if succeeds and @reads_match { result == @records.used_slots(number) }
 

@@ -21,6 +21,8 @@ pub fn remove(edit mesh: Mesh, at: Location) -> Bool {
     identical(mesh.records, was) and mesh.summary == old mesh.summary
   }
 
+  claim old mesh.reads_match or not mesh.reads_match
+
   if mesh.summary.points < 2 {
     if mesh.summary.only_point?.at != at { return false }
     mesh.summary.only_point = none
