@@ -122,8 +122,8 @@ pub proof fn split_keeps_sound(was: Records, now: Records, ab: Edge, point: Poin
   split_adds_point(was, now, ab, point)
 
   // The two new triangles are upright for the same reason.
-  upright_from_any_edge(now, now.twin(ab.next()).next())
-  upright_from_any_edge(now, now.twin(ab.previous()).previous())
+  upright_from_any_edge(now, now.twin(ab.next()).next())          // bcp
+  upright_from_any_edge(now, now.twin(ab.previous()).previous())  // cap
 }
 
 pub proof fn flip_keeps_sound(was: Records, now: Records, ab: Edge, ad: Edge) {

@@ -275,10 +275,6 @@ pub fn Mesh.make_room(edit self, edge: Edge) -> Edge {
   if used.count_ones() + 2 <= record.slots_per_page { return edge }
 
   leaving = @far_half(edge.page) & used
-  prove every slot: Slot {
-    if has_slot(leaving, slot) { has_slot(used, slot) }
-  }
-
   cut = Cut { from: edge.page, leaving, to: @add_page() }
   @move_triangles(cut)
   proof if @reads_match and was.is_sound() and was.has(edge) { cut_keeps_sound(cut, was, @records) }
