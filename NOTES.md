@@ -30,7 +30,7 @@
 - `add --replace` counts "added" and "updated" as a plain `add` would. "Removed" is the old points within the outline that the survey doesn't measure again. It refuses a survey with no points.
 - `remove --within` doesn't read standard input, and refuses a LIST, even `-`.
 - `shift` counts the chosen points as "moved", even if all three amounts are zero, and exits with 0 if there are none. It doesn't read standard input.
-- A shift is refused, with the word "range", if a chosen point would end up beyond the limits. Ending on a limit is fine. The amounts have no limit of their own.
+- A shift is refused, with the word "range", if a chosen point would end up beyond the limits. Ending on a limit is fine. An amount may be larger than the limits, but one beyond about 9e15 m can't be read, and is refused with the same word even if no point is chosen.
 - Every message about an outline has the word "outline", including when its file can't be read.
 - The file never shrinks, and `info` counts its empty pages too. A page that removals have emptied is used again anywhere, and room in any other page is used by points that are added nearby. Replacing all of a model twenty times, with surveys of one size, leaves it at most twice as large as after the first time.
 - Removing a few listed points touches only the pages on the way to them and around them. A command with an outline reads the whole model, and so does any shift.
