@@ -303,6 +303,29 @@ test "a survey that's empty or bad replaces nothing" with scenarios {
   })
 }
 
+const survey_misses = "the survey has no points within the outline, so nothing was replaced"
+
+test "a survey replaces a reach only if one of its points is within it" with scenarios {
+  with_model("20 0 10.5\n30 0 20.5\n20 10 11.5\n30 10 21.5\n", () => {
+    before = read_file_bytes("m/terrain.mesh")
+    write_file("notched", "15 -5\n25 -5\n22 5\n25 15\n15 15\n")
+    write_file("bare", "0 0\n1 0\n0 1\n")
+    for reach in ["notched", "bare"] {
+      for input in ["6000 6000 1\n", "24 5 7\n30 0 1\n"] {
+        expect run_command("add m --replace {reach}", input: input) == refusal(2, survey_misses)
+        expect read_file_bytes("m/terrain.mesh") == before
+        expect read_file_bytes("m/terrain.journal") is none
+      }
+    }
+
+    // The second of these is on a side.
+    expect output("add m --replace notched", "24 5 7\n15 5 9\n")
+      == "2 added, 0 updated, 2 removed\n"
+    expect output("section m 10 5 35 5").lines()
+      == ["5.000 15.000 5.000 9.000", "14.000 24.000 5.000 7.000", "20.000 30.000 5.000 21.000"]
+  })
+}
+
 fn lines_of(points: [Point]) -> Text { points.map(point => "{point_text(point)}\n").join("") }
 
 type Corners = List<GridPoint> where it.size >= 3
