@@ -354,6 +354,22 @@ test "a replacement has the counts of a plain add, and leaves what a new model w
   })
 }
 
+test "a replacement either changes nothing, or leaves some point within its outline" (
+  stored: List<GridPoint>,
+  coming: List<GridPoint>,
+  corners: Corners,
+) with scenarios {
+  with_model(lines_of(on_grid(stored)), () => {
+    before = read_file_bytes("m/terrain.mesh")
+    write_file("reach", lines_of(on_grid(corners)))
+    if run_command("add m --replace reach", input: lines_of(on_grid(coming))).exit_code == 0 {
+      expect output("points m --within reach") != ""
+    } else {
+      expect read_file_bytes("m/terrain.mesh") == before
+    }
+  })
+}
+
 fn file_size() -> Int {
   (read_file_bytes("m/terrain.mesh") else panic("the model was made")).size
 }
