@@ -27,7 +27,7 @@
 - `remove` counts a location as "not found" if the model lacks it or an earlier line took it out, and still exits with 0.
 - A point is within an outline if it's exactly on a side, or inside by the even-odd rule. The last corner joins the first.
 - A repeated corner never causes a refusal. Every line with a corner counts toward an outline's least of 3, so it may be just a line or a spot. A corner that repeats the one before it, or closes the outline by repeating the first, doesn't count toward the 10,000.
-- `add --replace` counts "added" and "updated" as a plain `add` would. "Removed" is the old points within the outline that the survey doesn't measure again. It refuses a survey with no points.
+- `add --replace` counts "added" and "updated" as a plain `add` would. "Removed" is the old points within the outline that the survey doesn't measure again. It refuses a survey that has no point within the outline, with the word "outline", even if the survey is empty or the outline has no old points. One point is enough, even on a side.
 - `remove --within` doesn't read standard input, and refuses a LIST, even `-`.
 - `shift` counts the chosen points as "moved", even if all three amounts are zero, and exits with 0 if there are none. It doesn't read standard input.
 - A shift is refused, with the word "range", if a chosen point would end up beyond the limits. Ending on a limit is fine. An amount may be larger than the limits, but one beyond about 9e15 m can't be read, and is refused with the same word even if no point is chosen.

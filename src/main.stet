@@ -112,7 +112,8 @@ data Outside {}
 
 table Refusal      | message: LogLine {
   list_and_outline | "give either a list or an outline, and not both"
-  empty_survey     | "the survey has no points, so nothing was replaced"
+  empty_survey     | "the survey has no points, so nothing was replaced within the outline"
+  survey_elsewhere | "the survey has no points within the outline, so nothing was replaced"
 }
 
 // Unlike Console.print, this fails if the line can't be written.
@@ -167,6 +168,7 @@ fn replace_reach(model: cli.File, input: cli.FileOrDash?, within: cli.File, memo
   count = sorter.count
   if count == 0 { fail Refusal.empty_survey }
   coming = sorter.finish()
+  if not reach.selects_any(coming) { fail Refusal.survey_elsewhere }
 
   var terrain = Mesh.open(model.path(), :read_write, memory.bytes / 2 / page_size)
   before = terrain.summary.points

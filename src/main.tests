@@ -293,7 +293,7 @@ test "a survey that's empty or bad replaces nothing" with scenarios {
     write_file("reach", pyramid)
     for input in ["", "# x y height\n\n"] {
       expect run_command("add m --replace reach", input: input)
-        == refusal(2, "the survey has no points, so nothing was replaced")
+        == refusal(2, "the survey has no points, so nothing was replaced within the outline")
     }
 
     expect run_command("add m --replace reach", input: "1 1 1\n2 2\n")
@@ -342,6 +342,12 @@ test "a replacement has the counts of a plain add, and leaves what a new model w
 
   with_model(lines_of(stored), () => {
     write_file("reach", lines_of(on_grid(corners)))
+    if not coming.any(p => plain.is_within(on_grid(corners), p)) {
+      expect run_command("add m --replace reach", input: lines_of(coming))
+        == refusal(2, survey_misses)
+      return
+    }
+
     _ = output("create fresh")
     _ = output("add fresh", lines_of(staying))
     counts = output("add fresh", lines_of(coming))

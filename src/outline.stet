@@ -4,10 +4,12 @@
 // is halved again and again, and each part keeps only the sides that could tell its points apart.
 import io
 import ./geometry { Coordinate, Location, Point, double_area, turn }
+import ./sorter { Sorted }
 import ./survey { BadLine }
 
 const min_corners = 3
 const max_corners = 10_000
+pub const batch_size = 4096
 
 pub data Side { low: Location, high: Location } where low.y <= high.y
 
@@ -145,7 +147,7 @@ fn Side.is_far_from(self, bounds: Bounds) -> Bool {
 }
 
 // Returns the points that are on a side, or inside by the even-odd rule, in the order they came.
-// It's quickest for some thousands at a time.
+// It's quickest for about `batch_size` at a time.
 pub fn Outline.select(self, points: [Point]) -> List<Point> {
   claim result == points.filter(point => encloses(@sides, point.at, false))
 
@@ -163,6 +165,24 @@ pub fn Outline.select(self, points: [Point]) -> List<Point> {
   }
 
   selected
+}
+
+// This ends a search early.
+data Found {}
+
+pub fn Outline.selects_any(self, points: Sorted) -> Bool {
+  var batch = List<Point>()
+  points.each_point(point => {
+    batch.push(point)
+    if batch.size == batch_size {
+      if not @select(batch).is_empty() { fail Found {} }
+      batch.clear()
+    }
+  }) catch Found(_) {
+    return true
+  }
+
+  not @select(batch).is_empty()
 }
 
 // Sets the verdicts of the points whose indexes are in `batch`. `is_odd` says that their rays cross

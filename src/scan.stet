@@ -2,7 +2,7 @@
 import io
 import ./geometry { Point }
 import ./mesh { Mesh, Triangle }
-import ./outline { Outline }
+import ./outline { Outline, batch_size }
 import ./page { Damaged }
 import ./record { Edge }
 
@@ -29,8 +29,6 @@ pub fn each_point<E>(edit mesh: Mesh, visit: fn(Point) fails E | Damaged | io.Er
     }
   })
 }
-
-const batch_size = 4096
 
 pub fn each_point_within<E>(
   edit mesh: Mesh,

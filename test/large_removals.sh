@@ -51,7 +51,7 @@ terrain points model --within star > on_sides
 
 # A new survey goes in the room that the old one leaves, even if it's somewhere else.
 size=$(wc -c < model/terrain.mesh)
-printf '0 0\n2000 0\n0 2000\n' > everything
+printf '0 0\n8000 0\n0 8000\n' > everything
 expect "$(grid 5000.5 | terrain add model --replace everything)" \
   "1000000 added, 0 updated, 500000 removed"
 [ "$(wc -c < model/terrain.mesh)" -le $((size + size / 10)) ] || { echo "the file grew"; exit 1; }
