@@ -429,9 +429,21 @@ test "a reach is corrected, and then the whole model gets a new datum" with scen
 test "a point that lands on one that stays gives it its height, and adds no point" with scenarios {
   with_model("0 0 1\n1 0 2\n2 0 3\n", () => {
     write_file("reach", "0 0\n1 0\n1 1\n")
-    expect output("shift m 1 0 0.5 --within reach") == "2 moved\n"
+    expect output("shift m 1 0 0.5 --within reach") == "2 moved, 1 updated\n"
     expect sorted_output("points m") == ["1.000 0.000 1.500", "2.000 0.000 2.500"]
     expect output("info m").starts_with("points 2\n")
+  })
+}
+
+test "a point that's landed on is counted, even at the same height, unless it's chosen"
+    with scenarios {
+  with_model("0 0 10\n10 0 20\n20 0 30\n0 10 11\n10 10 21\n20 10 21.5\n", () => {
+    write_file("west", "-5 -5\n15 -5\n15 15\n-5 15\n")
+    write_file("all", "5 -5\n25 -5\n25 15\n5 15\n")
+    expect output("shift m 10 0 0.5 --within west") == "4 moved, 2 updated\n"
+    expect output("section m 0 0 30 0").lines()
+      == ["10.000 10.000 0.000 10.500", "20.000 20.000 0.000 20.500"]
+    expect output("shift m 10 0 0 --within all") == "4 moved\n"
   })
 }
 

@@ -39,7 +39,7 @@ awk 'BEGIN {
 # They are raised, and then each lands on the next. Then half of each lands on a column that stays.
 expect "$(terrain shift model 0 0 1 --within comb)" "500000 moved"
 expect "$(terrain shift model 2 0 0 --within comb)" "500000 moved"
-expect "$(terrain shift model -1 500 2 --within comb)" "499000 moved"
+expect "$(terrain shift model -1 500 2 --within comb)" "499000 moved, 249500 updated"
 terrain create fresh
 {
   awk '$1 % 2 == 0 { print } $1 == 999 { print 1001, $2, $3 + 1 }' grid
