@@ -447,6 +447,47 @@ test "a point that's landed on is counted, even at the same height, unless it's 
   })
 }
 
+// The number before a word in a line such as "2 added, 1 updated", or 0 if the word isn't there.
+fn printed_count(counts: Str, word: Str) -> Int {
+  counts.split(',').filter_map(part => part.trim().strip_suffix(" {word}")?.to_int()).sum()
+}
+
+type Nudge = Int where -2 <= it <= 2
+
+// Every point has a height of its own, by which it can be followed wherever it moves. The model is
+// a grid with some gaps, so that points often land on each other.
+test "every height that a command loses is counted as removed or updated" (
+  gaps: List<GridPoint>,
+  second: List<GridPoint>,
+  corners: Corners,
+  x: Nudge,
+  y: Nudge,
+) with scenarios {
+  var stored = List
+    .filled_by(36, i => plain.point(i % 6, i / 6))
+    .filter(p => on_grid(gaps).all(gap => gap.at != p.at))
+  var coming = plain.distinct_points(on_grid(second))
+  for index, edit point in stored { point.height = index }
+  for index, edit point in coming { point.height = stored.size + index }
+  shift = "shift m {metres(x)} {metres(y)} 0"
+  command = each(
+    "add m",
+    "add m --replace reach",
+    "remove m",
+    "remove m --within reach",
+    shift,
+    "{shift} --within reach",
+  )
+
+  with_model(lines_of(stored), () => {
+    write_file("reach", lines_of(on_grid(corners)))
+    counts = run_command(command, input: lines_of(coming)).stdout
+    left = output("points m")
+    expect printed_count(counts, "removed") + printed_count(counts, "updated")
+      == stored.count(point => not left.contains(" {metres(point.height)}\n"))
+  })
+}
+
 test "only the chosen points have to stay in range" with scenarios {
   with_model(pyramid + "1e9 0 1e6\n", () => {
     before = read_file_bytes("m/terrain.mesh")
