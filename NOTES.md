@@ -1,8 +1,7 @@
 # Notes
 
 ## Open questions about the spec
-- **What if `shift --within` lands a chosen point exactly on one that isn't chosen?** The ticket doesn't say, and doesn't list it as a refusal. It's treated as a repeated location (rule 4), as loading the moved points would be: the location takes the moved point's height, and the model has one point fewer. The old height is lost without a message, and shifting back doesn't restore it.
-- **Do the triangles really go with the points?** The ticket says that their corners do, but moving only some corners could fold a triangle or put a point in its circle. Rule 1 comes first, so after `shift --within` the triangles are those of a new model of the same points. They keep their corners wherever that allows, and always when the whole model moves or only heights change.
+None.
 
 ## Rules that must always hold
 1. My triangles never overlap or leave gaps, and no point lies inside a triangle's surrounding circle.
@@ -15,6 +14,7 @@
 8. After any removal, replacement or shift, my points, triangles, heights and sections are exactly those of a new model given only the points that I then have, ties included. Only the printing order may differ.
 9. In a shift, each chosen point moves once, by exactly the amounts given, and no other point moves.
 10. Shifting a whole model, and then shifting it back, gives me the same points, triangles, heights and sections as before.
+11. Whenever a command takes out a point or overwrites its height, the counts that it prints say so.
 
 ## Other rules
 - Locations and heights are metres, kept as whole millimetres. A number with a finer digit is refused.

@@ -242,6 +242,7 @@ fn shift_points(model: cli.File, offset: Offset, within: cli.File?, memory: Memo
   page_file.require_model(model.path())
   reach = within.map(file => outline.read(file.path()))
   var terrain = Mesh.open(model.path(), :read_write, memory.bytes / 2 / page_size)
+  before = terrain.summary.points
   moved = {
     if reach is some(chosen) {
       shift_within(edit terrain, chosen, offset, model.path(), memory.bytes / 4)
@@ -254,8 +255,10 @@ fn shift_points(model: cli.File, offset: Offset, within: cli.File?, memory: Memo
     fail refusal
   }
 
+  // Chosen points can't land on each other, so each point that's lost is one that stayed.
+  updated = before - terrain.summary.points
   terrain.commit()
-  print_line("{moved} moved")
+  print_line(if updated == 0 { "{moved} moved" } else { "{moved} moved, {updated} updated" })
 }
 
 fn print_points(model: cli.File, within: cli.File?, memory: Memory) {
