@@ -662,6 +662,45 @@ test "a journal that can't be read is reported, and is kept" with scenarios {
 
 fn survey_text(seed: Int, count: Size) -> Text { lines_of(scattered(seed, count, 100)) }
 
+fn model_file(name: Str) -> List<u8> {
+  read_file_bytes("m/terrain.{name}") else panic("the model has that file")
+}
+
+fn kill_a_shift() {
+  simulate(replay: "crash(Disk.write_at, 40)", () => {
+    _ = run_command("--memory 8K shift m 0 0 100")
+  })
+}
+
+fn damage_page(name: Str, number: Int) {
+  var stored = model_file(name)
+  stored[number * page_size + 20] ^= 1
+  write_file("m/terrain.{name}", stored)
+}
+
+fn cut_journal_in_half() {
+  journal = model_file("journal")
+  write_file("m/terrain.journal", journal[..journal.size / 2])
+}
+
+fn expect_lasting_damage() {
+  journal = model_file("journal")
+  for command in ["height m 0.05 0.05", "points m", "add m", "info m"] {
+    result = run_command(command)
+    expect result.exit_code == 4 and result.stdout == "" and result.stderr.contains("damaged")
+    expect model_file("journal") == journal
+  }
+}
+
+test "a damaged header doesn't hide a journal that's cut short" with scenarios {
+  with_model(survey_text(1, 400), () => {
+    kill_a_shift()
+    cut_journal_in_half()
+    damage_page("mesh", 0)
+    expect_lasting_damage()
+  })
+}
+
 const readings: List<Text> = ["triangles m", "points m", "info m", "check m"]
 
 test "whatever fails, a model is created whole or not at all" with scenarios {
