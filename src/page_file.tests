@@ -3,6 +3,7 @@ import system { FakeDisk }
 with Fs, Disk, FileInfo, FileControl = FakeDisk.new()
 
 const mesh_path = "model/terrain.mesh"
+const journal_path = "model/terrain.journal"
 
 fn write_pages(edit file: PageFile, numbers: [PageNumber], contents: Str) {
   pages = numbers.map(number => Page.starting_with(number, contents))
@@ -113,6 +114,45 @@ test "a journal that has decayed is noticed, each time" {
   for _ in 0..2 {
     expect contents() fails Damaged { problem: "only 1 of the journal's 2 pages are readable" }
   }
+}
+
+// Stops a change at each of its steps, by a failure or a power cut. Returns true if it left a
+// journal.
+fn interrupt_change() -> Bool {
+  (steps, seed) = (each(0..26), each(0..5))
+  Disk.garbles_torn_writes = true
+  if seed == 0 { Fs.failing_changes = [steps] } else { Disk.power_loss_after = steps }
+  commit_change() catch _ {}
+  if seed == 0 { Fs.failing_changes = [] } else { Disk.restart(seed) }
+  Fs.files.has(journal_path)
+}
+
+test "wherever a change stopped, a damaged header alone is mended" {
+  make_old_model()
+  if not interrupt_change() { return }
+  Fs.files[mesh_path][20] ^= 1
+  expect contents() == "old aaa"
+}
+
+test "whatever the journal and the header lose, a change is never left half undone" {
+  make_old_model()
+  if not interrupt_change() { return }
+  if each(false, true) { Fs.files[mesh_path][20] ^= 1 }
+  at = each(0..2 * Fs.files[journal_path].size / page_size) * page_size / 2
+  if each(false, true) {
+    Fs.files[journal_path].truncate(at)
+  } else {
+    Fs.files[journal_path][at] ^= 1
+  }
+
+  kept = io.read(journal_path)
+  found = contents() catch Damaged(_) {
+    expect contents() fails Damaged { .. }
+    expect io.read(journal_path) == kept
+    return
+  }
+
+  expect found is "old aaa" | "new caccb"
 }
 
 test "a page that's damaged, misplaced or cut off is noticed" {
