@@ -15,6 +15,7 @@ None.
 9. In a shift, each chosen point moves once, by exactly the amounts given, and no other point moves.
 10. Shifting a whole model, and then shifting it back, gives me the same points, triangles, heights and sections as before.
 11. Whenever a command takes out a point or overwrites its height, the counts that it prints say so.
+12. I'm never given an answer from a half-undone change.
 
 ## Other rules
 - Locations and heights are metres, kept as whole millimetres. A number with a finer digit is refused.

@@ -1,7 +1,12 @@
 // The undo journal. It holds pages as they were before the change that's in progress, so that the
 // change may overwrite them in place.
 //
-// Its first page is a Head, and each page after that is a copy of one from the mesh file.
+// Its first page is a Head, the next two are tallies, and each page after that is a copy of one
+// from the mesh file.
+//
+// A tally is a blank page, whose number is how many copies were durable when it was written. So the
+// journal can tell that it's been cut short. The two are written in turn, so that a power cut can
+// only tear one.
 import bitset { BitSet }
 import bytes { Bytes }
 import io
@@ -10,10 +15,16 @@ import ./page { Damaged, Page, PageNumber, page_size, sealed_number }
 pub const journal_name = "terrain.journal"
 
 const buffer_size = 64 * page_size
+const tally_count = 2
 
 // Each journal seals its copies with a new `salt`. So if a power cut leaves the blocks of an
 // earlier journal at the end of this one, they aren't taken for its own.
-data Head { salt: u32, header: List<u8> }
+data Head {
+  salt: u32,
+  header: List<u8>,
+  tallies: Size = 0,  // earlier versions of the program wrote none
+}
+
 Head is Bytes { is_saved = true }
 
 pub type Journal {
@@ -21,13 +32,15 @@ pub type Journal {
   salt: u32,
   saved: BitSet = BitSet.new(),
   pub readonly count: Size = 0,  // the number of copies, all of which are durable
+  next_tally: Size = 0,
 }
 
 // The journal appears with its head or not at all. `header` is kept for `undo` to return.
 pub fn Journal.begin(folder: io.Folder, header: [u8]) -> Journal {
-  head = Head { salt: u32(Random.below(1 << 32)), header: copy header }
+  head = Head { salt: u32(Random.below(1 << 32)), header: copy header, tallies: tally_count }
   var stored = List<u8>()
   Page.starting_with(0, bytes.encode(head)).seal_into(edit stored)
+  for _ in 0..tally_count { Page.blank(0).seal_into(edit stored, head.salt) }
   folder.save_new(journal_name, stored)
   Journal { file: folder.open_to_write(journal_name, create: false), salt: head.salt }
 }
@@ -40,12 +53,13 @@ pub fn Journal.save<E>(
 ) {
   // A copy only counts once it has been synced.
   claim if succeeds and @count != old @count { io.File.sync returned _ }
+  claim before Journal.save_tally(_) { io.File.sync returned _ }
 
   unsaved = numbers.filter(number => not @saved.has(number))
   if unsaved.is_empty() { return }
 
   var original = Page.blank(0), buffer = List<u8>()
-  var end = (1 + @count) * page_size
+  var end = (1 + tally_count + @count) * page_size
   for index, number in unsaved {
     original.number = number
     read_page(edit original)
@@ -60,23 +74,33 @@ pub fn Journal.save<E>(
   @file.sync()
   for number in unsaved { @saved.add(number) }
   @count += unsaved.size
+  @save_tally()
+}
+
+fn Journal.save_tally(edit self) {
+  var stored = List<u8>()
+  Page.blank(@count).seal_into(edit stored, @salt)
+  @file.write_at((1 + @next_tally) * page_size, stored)
+  @file.sync()
+  @next_tally = (@next_tally + 1) % tally_count
 }
 
 // Passes the first `count` copies to `restore`, and returns the header that the journal began with.
-// If the count isn't known, it goes on up to a copy that's cut short or torn, since that one's page
-// can't have been overwritten yet.
+// If the count isn't known, it goes on up to a copy that's cut short or torn. That has to be beyond
+// the tallies, so that its page can't have been overwritten yet.
 pub fn undo(folder: io.Folder, count: Size?, restore: fn(Page) fails io.Error) -> List<u8> {
   file = folder.open(journal_name)
   head = read_head(file) else fail Damaged { problem: "the journal's first page is unreadable" }
 
   var done: Size = 0
-  while done != count and file.read_exact((1 + done) * page_size, page_size) is some(stored) {
+  while done != count
+      and file.read_exact((1 + head.tallies + done) * page_size, page_size) is some(stored) {
     number = sealed_number(stored, head.salt) else break
     restore(Page { number, bytes: stored })
     done += 1
   }
 
-  if count is some(needed) and done < needed {
+  if (count else read_tallies(file, head).max()) is some(needed) and done < needed {
     fail Damaged { problem: "only {done} of the journal's {needed} pages are readable" }
   }
 
@@ -88,4 +112,16 @@ fn read_head(file: io.File) -> Head? {
   if sealed_number(stored) != 0 { return none }
   var at = 0
   bytes.try_decode_at<Head>(stored, edit at)
+}
+
+// Returns the ones that aren't torn or damaged.
+fn read_tallies(file: io.File, head: Head) -> List<Size> {
+  var tallies = List<Size>()
+  for number in 1..=head.tallies {
+    stored = file.read_exact(number * page_size, page_size)
+      else fail Damaged { problem: "the journal is cut short" }
+    if sealed_number(stored, head.salt) is some(tally) { tallies.push(tally) }
+  }
+
+  tallies
 }

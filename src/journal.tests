@@ -37,10 +37,34 @@ test "copies beyond the count are left alone" {
 
 test "a bad copy ends the journal, and is damage if it was durable" {
   folder = journal_of([[1, 2, 3]])
-  Fs.files[path][2 * page_size] ^= 1
-  expect restored(folder, none) == [(1, 0)]
+  Fs.files[path][(2 + tally_count) * page_size] ^= 1
+  expect restored(folder, none) fails Damaged { .. }
   expect restored(folder, 1) == [(1, 0)]
   expect restored(folder, 2) fails Damaged { .. }
+}
+
+test "if the latest tally is torn, the one before it counts" {
+  folder = journal_of([[1], [2], [3]])
+  Fs.files[path][page_size] ^= 1
+  Fs.files[path].truncate((3 + tally_count) * page_size)
+  expect restored(folder, none) == [(1, 0), (2, 1)]
+  Fs.files[path].truncate((2 + tally_count) * page_size)
+  expect restored(folder, none) fails Damaged { .. }
+}
+
+data EarlierHead { salt: u32, header: List<u8> }
+EarlierHead is Bytes { is_saved = true }
+
+test "a journal from before there were tallies is undone" {
+  var stored = List<u8>()
+  Page.starting_with(0, bytes.encode(EarlierHead { salt: 7, header: copy "header".bytes }))
+    .seal_into(edit stored)
+  for number in [4, 2] { Page.blank(number).seal_into(edit stored, 7) }
+  folder = io.Folder.open_or_create("model")
+  folder.save_new(journal_name, stored)
+  expect restored(folder, none) == [(4, 0), (2, 0)]
+  expect restored(folder, 1) == [(4, 0)]
+  expect restored(folder, 3) fails Damaged { .. }
 }
 
 test "the blocks of an earlier journal aren't restored" {

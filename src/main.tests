@@ -647,7 +647,7 @@ test "a damaged page is reported, and isn't built on" with scenarios {
 
 test "a journal that can't be read is reported, and is kept" with scenarios {
   with_model(pyramid, () => {
-    simulate(replay: "crash(Disk.write_at, 4)", () => {
+    simulate(replay: "crash(Disk.write_at, 5)", () => {
       _ = run_command("add m", input: "4 4 4\n")
     })
 
@@ -812,7 +812,7 @@ test "two commands at once can both find a change that was cut short" with scena
   with_model(pyramid, () => {
     write_file("east", "12 5 1\n")
     write_file("west", "-2 5 1\n")
-    simulate(replay: "crash(Disk.write_at, 4)", () => {
+    simulate(replay: "crash(Disk.write_at, 5)", () => {
       _ = run_command("add m", input: "4 4 4\n")
     })
 

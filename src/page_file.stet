@@ -1,7 +1,7 @@
 // A model's folder, seen as numbered pages that change all together or not at all.
 //
 // A change takes these steps, and syncs after each:
-// 1. It copies pages to the journal, before it first overwrites them.
+// 1. It copies pages to the journal, before it first overwrites them, and then tallies them there.
 // 2. It marks the header with the number of copies. It may then write pages, and go back to step 1.
 // 3. It writes the last of its pages.
 // 4. It writes a header with no mark, which commits it.

@@ -69,7 +69,7 @@ test "a power cut in a change, and another in its recovery, leave the old pages 
   make_old_model()
   Disk.garbles_torn_writes = true
   Disk.shows_freed_blocks = true
-  Disk.power_loss_after = each(0..26)
+  Disk.power_loss_after = each(0..30)
   is_committed = {
     commit_change()
     true
@@ -89,7 +89,7 @@ test "a power cut in a change, and another in its recovery, leave the old pages 
 
 test "a power cut in recovery is safe even after a sync has failed" {
   make_old_model()
-  Disk.syncs_before_failure = each(0..9)
+  Disk.syncs_before_failure = each(0..11)
   expect commit_change() fails io.Error { .. }
   Disk.syncs_before_failure = none
 
@@ -110,7 +110,7 @@ test "a lost journal is noticed" {
 test "a journal that has decayed is noticed, each time" {
   make_old_model()
   _ = start_change()
-  Fs.files["model/terrain.journal"][2 * page_size] ^= 1
+  Fs.files[journal_path][4 * page_size] ^= 1
   for _ in 0..2 {
     expect contents() fails Damaged { problem: "only 1 of the journal's 2 pages are readable" }
   }
@@ -119,7 +119,7 @@ test "a journal that has decayed is noticed, each time" {
 // Stops a change at each of its steps, by a failure or a power cut. Returns true if it left a
 // journal.
 fn interrupt_change() -> Bool {
-  (steps, seed) = (each(0..26), each(0..5))
+  (steps, seed) = (each(0..30), each(0..5))
   Disk.garbles_torn_writes = true
   if seed == 0 { Fs.failing_changes = [steps] } else { Disk.power_loss_after = steps }
   commit_change() catch _ {}
