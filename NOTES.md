@@ -15,7 +15,7 @@ None.
 9. In a shift, each chosen point moves once, by exactly the amounts given, and no other point moves.
 10. Shifting a whole model, and then shifting it back, gives me the same points, triangles, heights and sections as before.
 11. Whenever a command takes out a point or overwrites its height, the counts that it prints say so.
-12. I'm never given an answer from a half-undone change.
+12. I'm never given an answer from a half-undone change. README.md gives the one case that can't be told from what's on disk.
 
 ## Other rules
 - Locations and heights are metres, kept as whole millimetres. A number with a finer digit is refused.
@@ -41,6 +41,7 @@ None.
 - A section leaves out what's outside the surveyed area, but its distances still count from X1 Y1. It fails only if all of the line is outside.
 - With `--step`, there are rows only at multiples of the step, so the line's end may have none. Each has the height that `height` gives for its printed location. If rounding puts that just outside the surface, as it can along the boundary, the height is read off the straight line between the plain section's rows.
 - Models from before `remove` existed still open. Once this version has made or changed a model, that older program reports it as damaged.
+- A change that an earlier version was killed in is still undone. An earlier version can't undo one of this version's, and reports damage.
 - `points` and `triangles` print in the order that they're stored.
 - Commands that read share a model. An `add`, a `remove` or a `shift` reads all of its input, then waits until it has the model alone, and the others wait for it. A shift only chooses its points once it has its turn.
 - The first command after a kill needs to be able to write the model's folder, even if it only reads. Until then the journal is part of the model, so copy the whole folder.

@@ -85,10 +85,15 @@ fn Journal.save_tally(edit self) {
   @next_tally = (@next_tally + 1) % tally_count
 }
 
-// Passes the first `count` copies to `restore`, and returns the header that the journal began with.
-// If the count isn't known, it goes on up to a copy that's cut short or torn. That has to be beyond
-// the tallies, so that its page can't have been overwritten yet.
-pub fn undo(folder: io.Folder, count: Size?, restore: fn(Page) fails io.Error) -> List<u8> {
+pub data Undone {
+  header: List<u8>,      // the one that the journal began with
+  may_be_partial: Bool,  // nothing says for certain how many copies there were
+}
+
+// Passes the first `count` copies to `restore`. If the count isn't known, it goes on up to a copy
+// that's cut short or torn. That has to be beyond the tallies, so that its page can't have been
+// overwritten yet.
+pub fn undo(folder: io.Folder, count: Size?, restore: fn(Page) fails io.Error) -> Undone {
   file = folder.open(journal_name)
   head = read_head(file) else fail Damaged { problem: "the journal's first page is unreadable" }
 
@@ -100,11 +105,12 @@ pub fn undo(folder: io.Folder, count: Size?, restore: fn(Page) fails io.Error) -
     done += 1
   }
 
-  if (count else read_tallies(file, head).max()) is some(needed) and done < needed {
+  tallies: List<Size> = if count is none { read_tallies(file, head) } else { [] }
+  if (count else tallies.max()) is some(needed) and done < needed {
     fail Damaged { problem: "only {done} of the journal's {needed} pages are readable" }
   }
 
-  head.header
+  Undone { header: head.header, may_be_partial: count is none and tallies.size < tally_count }
 }
 
 fn read_head(file: io.File) -> Head? {

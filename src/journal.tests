@@ -17,8 +17,8 @@ fn journal_of(groups: [List<PageNumber>]) -> io.Folder {
 
 fn restored(folder: io.Folder, count: Size?) -> List<(Int, u8)> {
   var pages = List<(Int, u8)>()
-  header = undo(folder, count, page => pages.push((page.number, page.bytes[0])))
-  expect header == "header".bytes
+  undone = undo(folder, count, page => pages.push((page.number, page.bytes[0])))
+  expect undone.header == "header".bytes
   pages
 }
 
@@ -65,6 +65,7 @@ test "a journal from before there were tallies is undone" {
   expect restored(folder, none) == [(4, 0), (2, 0)]
   expect restored(folder, 1) == [(4, 0)]
   expect restored(folder, 3) fails Damaged { .. }
+  expect undo(folder, none, _ => {}).may_be_partial and not undo(folder, 2, _ => {}).may_be_partial
 }
 
 test "the blocks of an earlier journal aren't restored" {

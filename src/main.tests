@@ -701,6 +701,24 @@ test "a damaged header doesn't hide a journal that's cut short" with scenarios {
   })
 }
 
+test "with no header and no tallies, a change is only taken as undone if the mesh is then sound"
+    with scenarios {
+  is_cut = each(false, true)
+  with_model(survey_text(1, 400), () => {
+    before = model_file("mesh")
+    kill_a_shift()
+    damage_page("mesh", 0)
+    for tally in [1, 2] { damage_page("journal", tally) }
+    if is_cut {
+      cut_journal_in_half()
+      expect_lasting_damage()
+    } else {
+      _ = output("height m 0.05 0.05")
+      expect model_file("mesh") == before and read_file_bytes("m/terrain.journal") is none
+    }
+  })
+}
+
 const readings: List<Text> = ["triangles m", "points m", "info m", "check m"]
 
 test "whatever fails, a model is created whole or not at all" with scenarios {

@@ -1,5 +1,6 @@
 // The triangles of a model, as records that can be read, linked, added and removed.
 import bytes { Bytes }
+import ./audit { audit }
 import ./cut { Cut, cut_keeps_sound }
 import ./geometry { Location, Point }
 import ./page { Damaged, PageNumber }
@@ -41,7 +42,15 @@ pub fn create(path: Path) { page_file.create(path, bytes.encode(Summary {})) }
 pub fn Mesh.open(path: Path, access: Access, cache_pages: Capacity) -> Mesh {
   claim before PageCache.new(_, capacity) { capacity == cache_pages }
 
-  file = PageFile.open(path, access)
+  file = PageFile.open(path, access, (take recovered) => {
+    var doubtful = Mesh.in_file(recovered, cache_pages)
+    _ = audit(edit doubtful)
+  })
+
+  Mesh.in_file(file, cache_pages)
+}
+
+fn Mesh.in_file(take file: PageFile, cache_pages: Capacity) -> Mesh {
   summary = bytes.try_decode<Summary>(file.root())
     else fail Damaged { problem: "the summary is unreadable" }
   pages = PageCache.new(file, cache_pages)

@@ -32,9 +32,10 @@ Header is Bytes { is_saved = true }
 pub type Access = read_only | read_write
 pub type FolderProblem = no_model | has_model
 
+type Turn { lock: io.Lock, folder: io.Folder }
+
 pub type PageFile {
-  lock: io.Lock,
-  folder: io.Folder,
+  turn: Turn?,  // none while it's being checked for `recover`, whose caller has the turn
   file: io.File,
   header: Header,     // its page count and root are from before the change
   journal: Journal?,  // none if it's only open to read
@@ -52,44 +53,51 @@ pub fn require_model(path: Path) {
 }
 
 // Waits for its turn. Readers share the model, and a writer has it alone.
-pub fn PageFile.open(path: Path, access: Access) -> PageFile {
+//
+// If it undoes a change, and can't tell whether that was all of it, it passes the pages to `check`.
+// That should fail unless they fit together.
+pub fn PageFile.open(
+  path: Path,
+  access: Access,
+  check: fn(take PageFile) fails Damaged | io.Error,
+) -> PageFile {
   require_model(path)
   match access {
-    :read_only => open_to_read(path)
-    :read_write => open_to_write(path)
+    :read_only => open_to_read(path, check)
+    :read_write => open_to_write(path, check)
   }
 }
 
-fn open_to_read(path: Path) -> PageFile {
+fn open_to_read(path: Path, check: fn(take PageFile) fails Damaged | io.Error) -> PageFile {
   loop {
     folder = io.Folder.open_to_read(path)
     lock = folder.lock(shared: true)
     if not folder.exists(journal_name) {
       file = folder.open(mesh_name)
       header = settled_header(file)
-      return PageFile { lock, folder, file, header, journal: none }
+      return PageFile { turn: Turn { lock, folder }, file, header, journal: none }
     }
 
     _ = take lock
     editable = io.Folder.open_to_edit(path)
     _lock = editable.lock()
-    recover(editable)
+    recover(editable, check)
   }
 }
 
-fn open_to_write(path: Path) -> PageFile {
+fn open_to_write(path: Path, check: fn(take PageFile) fails Damaged | io.Error) -> PageFile {
   folder = io.Folder.open_to_edit(path)
   lock = folder.lock()
-  recover(folder)
+  recover(folder, check)
   _ = file_changes.remove_temps(path)
   file = folder.open_to_write(mesh_name, create: false)
   header = settled_header(file)
   journal = Journal.begin(folder, bytes.encode(header))
-  PageFile { lock, folder, file, header, journal }
+  PageFile { turn: Turn { lock, folder }, file, header, journal }
 }
 
 // Deals with a change that was cut short. If this is cut short too, running it again finishes it.
-fn recover(folder: io.Folder) {
+fn recover(folder: io.Folder, check: fn(take PageFile) fails Damaged | io.Error) {
   if not folder.exists(journal_name) { return }
 
   file = folder.open_to_write(mesh_name, create: false)
@@ -103,15 +111,19 @@ fn recover(folder: io.Folder) {
     }
   }
 
-  saved = journal.undo(folder, found?.journaled, original => {
+  undone = journal.undo(folder, found?.journaled, original => {
     var stored = List<u8>()
     original.seal_into(edit stored)
     file.write_at(original.number * page_size, stored)
   })
 
-  old_header = bytes.try_decode<Header>(saved)
+  old_header = bytes.try_decode<Header>(undone.header)
     else fail Damaged { problem: "the journal's header is unreadable" }
   file.resize(old_header.page_count * page_size)
+  if undone.may_be_partial {
+    check(PageFile { turn: none, file: folder.open(mesh_name), header: old_header, journal: none })
+  }
+
   settle(folder, file, old_header)
 }
 
@@ -216,12 +228,14 @@ fn write_runs(file: io.File, pages: [read Page]) {
 pub fn PageFile.commit(take self, page_count: PageCount, root: [u8]) {
   require @journal is not none
 
-  settle(@folder, @file, Header { page_count, root: copy root })
+  turn = @turn else panic("a change has its turn")
+  settle(turn.folder, @file, Header { page_count, root: copy root })
 }
 
 // Undoes the change now, and doesn't leave its journal for the next command to deal with.
 pub fn PageFile.abandon(take self) {
   require @journal is not none
 
-  recover(@folder)
+  turn = @turn else panic("a change has its turn")
+  recover(turn.folder, _ => fail Damaged { problem: "the header is unreadable" })
 }

@@ -5,6 +5,11 @@ with Fs, Disk, FileInfo, FileControl = FakeDisk.new()
 const mesh_path = "model/terrain.mesh"
 const journal_path = "model/terrain.journal"
 
+// Any of these pages fit together, so there's nothing to check.
+fn open_model(access: Access) -> PageFile {
+  PageFile.open("model", access, _ => {})
+}
+
 fn write_pages(edit file: PageFile, numbers: [PageNumber], contents: Str) {
   pages = numbers.map(number => Page.starting_with(number, contents))
   var borrowed = List<read Page>()
@@ -14,7 +19,7 @@ fn write_pages(edit file: PageFile, numbers: [PageNumber], contents: Str) {
 
 // The root, and then the first letter of each page.
 fn contents() -> Text {
-  file = PageFile.open("model", :read_only)
+  file = open_model(:read_only)
   var text = "{file.root().utf8_lossy()} "
   for number in 1..file.page_count() {
     var page = Page.blank(number)
@@ -27,13 +32,13 @@ fn contents() -> Text {
 
 fn make_old_model() {
   create("model", "none")
-  var file = PageFile.open("model", :read_write)
+  var file = open_model(:read_write)
   write_pages(edit file, [1, 2, 3], "a")
   file.commit(4, "old")
 }
 
 fn start_change() -> PageFile {
-  var file = PageFile.open("model", :read_write)
+  var file = open_model(:read_write)
   write_pages(edit file, [1, 5], "b")
   write_pages(edit file, [1, 3, 4], "c")
   file
@@ -60,7 +65,7 @@ test "a change that isn't committed is undone, to the byte" {
 test "an abandoned change leaves the folder as it was" {
   make_old_model()
   before = io.read(mesh_path)
-  file = if each(false, true) { start_change() } else { PageFile.open("model", :read_write) }
+  file = if each(false, true) { start_change() } else { open_model(:read_write) }
   file.abandon()
   expect io.list_names("model") == ["terrain.mesh"] and io.read(mesh_path) == before
 }
