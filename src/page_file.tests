@@ -1,4 +1,5 @@
 import system { FakeDisk }
+import tasks
 
 with Fs, Disk, FileInfo, FileControl = FakeDisk.new()
 
@@ -103,6 +104,37 @@ test "a power cut in recovery is safe even after a sync has failed" {
   _ = contents() catch _ { "" }
   Disk.restart(each(0..12))
   expect contents() is "old aaa" | "new caccb"
+}
+
+type Arrivals = List<u8> where it.size <= 6
+
+// Each keeps the model open until all have opened it, as if their output went to one slow pipe.
+test "whenever readers come, and whatever they find, they all share the model" (
+  arrivals: Arrivals,
+  delay: u8,
+) {
+  make_old_model()
+  match each(0..3) {
+    0 => {}
+    1 => _ = open_model(:read_write)
+    else => _ = start_change()
+  }
+
+  _ = tasks.all(
+    () => {
+      // This is one more reader, which is held up just as it looks for a journal.
+      _lock = io.lock("model/", shared: true)
+      tasks.sleep(Duration.from_ms(delay))
+    },
+    () => tasks.map_index(arrivals.size, reader => {
+      _ = tasks.sleep(Duration.from_ms(arrivals[reader]))
+      file = open_model(:read_only)
+      Fs.files["reading/{reader}"] = []
+      _ = tasks.sleep(10s)
+      expect io.list_names("reading").size == arrivals.size
+      expect file.root() == "old".bytes and contents() == "old aaa"
+    }),
+  )
 }
 
 test "a lost journal is noticed" {
