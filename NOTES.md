@@ -16,6 +16,7 @@ None.
 10. Shifting a whole model, and then shifting it back, gives me the same points, triangles, heights and sections as before.
 11. Whenever a command takes out a point or overwrites its height, the counts that it prints say so.
 12. I'm never given an answer from a half-undone change. README.md gives the one case that can't be told from what's on disk.
+13. Commands that only read never hang on each other, even straight after a kill.
 
 ## Other rules
 - Locations and heights are metres, kept as whole millimetres. A number with a finer digit is refused.

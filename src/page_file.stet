@@ -80,7 +80,10 @@ fn open_to_read(path: Path, check: fn(take PageFile) fails Damaged | io.Error) -
 
     _ = take lock
     editable = io.Folder.open_to_edit(path)
-    _lock = editable.lock()
+
+    // Another reader may recover the model first, and then read for any length of time. So this
+    // soon gives up, and looks for the journal again.
+    _lock = editable.lock(wait: 20ms) catch io.Error { reason: :busy, .. } { continue }
     recover(editable, check)
   }
 }
