@@ -1,0 +1,44 @@
+#!/bin/sh
+# Looks for a survey's points among long, thin triangles, with the built program, $PROGRAM. Neither a
+# replacement nor a removal may take over twice as long as clearing the model and then adding to it.
+set -eu
+
+# This notes a command's processor time in `seconds`, since other scripts run at the same time.
+timed() { env time -q -a -o seconds -f %U "$PROGRAM" "$@"; }
+take_seconds() { awk '{ sum += $1 } END { print sum }' seconds; rm seconds; }
+
+expect() {
+  [ "$1" = "$2" ] || { echo "expected '$2', but got '$1'"; exit 1; }
+}
+
+expect_in_time() {
+  took=$(take_seconds)
+  echo "$1 took $took s, against $pair s"
+  awk -v took="$took" -v pair="$pair" 'BEGIN { exit took > 2 * pair }'
+}
+
+# Takes the files of a model's points and of a survey, which have no location in common.
+compare() {
+  old=$(($(wc -l < "$1")))
+  new=$(($(wc -l < "$2")))
+  rm -rf model twin
+  "$PROGRAM" create model
+  expect "$("$PROGRAM" add model "$1")" "$old added, 0 updated"
+  cp -r model twin
+
+  expect "$(timed remove twin --within all)" "$old removed"
+  expect "$(timed add twin "$2")" "$new added, 0 updated"
+  pair=$(take_seconds)
+
+  expect "$(timed remove model "$2")" "0 removed, $new not found"
+  expect_in_time "$1: remove"
+  expect "$(timed add model "$2" --replace all)" "$new added, 0 updated, $old removed"
+  expect_in_time "$1: add --replace"
+}
+
+printf '%s\n' '-1 -1' '2001 -1' '2001 2001' '-1 2001' > all
+awk 'BEGIN { for (i = 0; i < 1000000; i++) print i % 1000 + 0.5, int(i / 1000) + 0.5, 3 }' > grid
+awk 'BEGIN {
+  for (i = 0; i < 1000000; i++) printf "%.3f %d 5\n", int(i / 2) * 0.002, i % 2 * 1000
+}' > transects
+compare transects grid
