@@ -42,3 +42,12 @@ awk 'BEGIN {
   for (i = 0; i < 1000000; i++) printf "%.3f %d 5\n", int(i / 2) * 0.002, i % 2 * 1000
 }' > transects
 compare transects grid
+
+# The triangles may lie any way, or fan out, and the survey may be much sparser than the model.
+awk 'BEGIN { for (i = 0; i < 40000; i++) print i % 200 * 5 + 0.5, int(i / 200) * 5 + 0.5, 3 }' > sparse
+shape() { awk "BEGIN { for (i = 0; i < 400000; i++) printf \"%.3f %.3f 5\\n\", $1, $2 }"; }
+shape 'i % 2 * 1000' 'i / 400' > northward
+shape 'i / 800 + i % 2 * 500.1' 'i / 800 + (1 - i % 2) * 500.1' > slanted
+shape '500 + 499.9 * cos(i / 63662)' '500 + 499.9 * sin(i / 63662)' > ring
+shape 'i ? i / 400 : 500' 'i ? 0 : 1000' > base_station
+for points in northward slanted ring base_station; do compare $points sparse; done
