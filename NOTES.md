@@ -35,7 +35,7 @@ None.
 - A shift is refused, with the word "range", if a chosen point would end up beyond the limits. Ending on a limit is fine. An amount may be larger than the limits, but one beyond about 9e15 m can't be read, and is refused with the same word even if no point is chosen.
 - Every message about an outline has the word "outline", including when its file can't be read.
 - The file never shrinks, and `info` counts its empty pages too. A page that removals have emptied is used again anywhere, and room in any other page is used by points that are added nearby. Replacing all of a model twenty times, with surveys of one size, leaves it at most twice as large as after the first time.
-- Removing a few listed points touches only the pages on the way to them and around them. A command with an outline reads the whole model, and so does any shift.
+- Removing a few listed points touches only the pages on the way to them and around them. A command with an outline reads the whole model, and so does any shift. So does a listed removal whose walks turn out to be slower than that.
 - A change that fails or is killed at its very end, or whose output is lost, may still have happened. Running an `add` or a `remove` again is safe. Running a `shift` again would move the points twice, so look at one of them first.
 - While all the points are on one line, there are no triangles, and there are heights only on that line, between its ends.
 - Heights and crossings are rounded to the millimetre, with a half going to the even one. A crossing's height is that of the exact place where the line meets the edge, and its distance is measured to its rounded location. So at a cliff, two rows can have one location and different heights.
@@ -50,4 +50,5 @@ None.
 - A damaged page, or a lost journal, is reported and isn't repaired. Output that was printed before the damage was reached is right, but incomplete.
 - Beyond `--memory`, an `add`, a `remove` or a `shift` keeps one bit for each page that the model had, which is 32 KiB for each GiB.
 - Sorting a large survey, or many points to remove, takes 20 bytes for each point in the model's folder, until the command ends. It takes 40 for a while if `--memory` is so small that the sort needs several passes.
+- Where a list or a replacing survey lies among long, thin triangles, it's sorted again with all of the model's points, which takes that room for each of them too. Over dense transects, neither `remove` nor `add --replace` takes over twice as long as `remove --within` and then `add` for the whole model.
 - `shift --within` sorts its points twice, so it takes up to twice that room. Shifting a whole model sorts nothing, but its journal grows as large as the model.

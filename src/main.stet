@@ -6,6 +6,7 @@ import system
 import ./audit { audit }
 import ./geometry { Coordinate, Location, Point }
 import ./insert { insert }
+import ./lookup
 import ./mesh { Mesh }
 import ./outline { Outline, OutlineProblem }
 import ./page { Damaged, page_size }
@@ -151,9 +152,14 @@ fn add(model: cli.File, input: cli.FileOrDash?, memory: Memory) {
 // All of the reach is cleared before any of it is filled, even the points that are measured again.
 // So the new triangles go in the pages that the old ones leave, wherever the new points are.
 fn replace_reach(model: cli.File, input: cli.FileOrDash?, within: cli.File, memory: Memory) {
-  // The cache gets half of the memory, and two sorters get a quarter each.
+  // The cache gets half of the memory, and two sorters at a time get a quarter each. One is the
+  // survey's. The other is the lookup's, and once that has ended, the clearing's.
   claim before Sorter.new(_, bytes, _) { bytes == memory.bytes / 4 }
-  claim Sorter.new.calls.size <= 2
+  claim before Sorter.new(_, _, _) {
+    Sorter.new.calls.size < 2 or lookup.each_candidate returned _
+  }
+
+  claim Sorter.new.calls.size <= 3
   claim before Mesh.open(_, _, pages) { pages == memory.bytes / 2 / page_size }
 
   // The clearing and the filling are one change, so nobody sees one without the other.
@@ -172,31 +178,50 @@ fn replace_reach(model: cli.File, input: cli.FileOrDash?, within: cli.File, memo
 
   var terrain = Mesh.open(model.path(), :read_write, memory.bytes / 2 / page_size)
   before = terrain.summary.points
-  var added = 0
-  coming.each_point(point => { added += Int(not walk.has_point_at(edit terrain, point.at)) })
+  var measured_again = 0, locations = 0
+  lookup.each_candidate(
+    edit terrain,
+    coming,
+    model.path(),
+    quarter,
+    (edit searched, at, is_stored) => {
+      measured_again += Int(is_stored or walk.has_point_at(edit searched, at))
+    },
+  )
+
   _ = clear(edit terrain, reach, model, quarter)
-  coming.each_point(point => insert(edit terrain, point))
+  coming.each_point(point => {
+    insert(edit terrain, point)
+    locations += 1
+  })
+
+  added = locations - measured_again
   removed = before + added - terrain.summary.points
   terrain.commit()
   print_line("{added} added, {count - added} updated, {removed} removed")
 }
 
-// This shares its memory and takes its turn as `add` does.
+// This takes its turn as `add` does.
 fn remove_listed(model: cli.File, list: cli.FileOrDash?, memory: Memory) {
-  claim before Sorter.new(_, bytes, _) { bytes == memory.bytes / 2 }
+  // The cache gets half of the memory, and two sorters get a quarter each.
+  claim before Sorter.new(_, bytes, _) { bytes == memory.bytes / 4 }
+  claim Sorter.new.calls.size <= 2
   claim before Mesh.open(_, _, pages) { pages == memory.bytes / 2 / page_size }
   claim before io.with_stdout(_) { page_file.settle returned _ }
 
   page_file.require_model(model.path())
-  half = memory.bytes / 2
-  var sorter = Sorter.new(model.path(), half, :removing)
+  quarter = memory.bytes / 4
+  var sorter = Sorter.new(model.path(), quarter, :removing)
   survey.each_location(list?.path(), at => sorter.add(Point { at, height: 0 }))
+  going = sorter.finish()
 
-  var terrain = Mesh.open(model.path(), :read_write, half / page_size)
-  count = sorter.count
-  removed = remove_all(edit terrain, sorter)
+  var terrain = Mesh.open(model.path(), :read_write, memory.bytes / 2 / page_size), removed = 0
+  lookup.each_candidate(edit terrain, going, model.path(), quarter, (edit searched, at, _) => {
+    removed += Int(remove(edit searched, at))
+  })
+
   terrain.commit()
-  print_line("{removed} removed, {count - removed} not found")
+  print_line("{removed} removed, {going.count() - removed} not found")
 }
 
 fn remove_within(model: cli.File, within: cli.File, memory: Memory) {
@@ -218,11 +243,6 @@ fn remove_within(model: cli.File, within: cli.File, memory: Memory) {
 fn clear(edit terrain: Mesh, reach: Outline, model: cli.File, sorting_bytes: Int) -> Int {
   var going = Sorter.new(model.path(), sorting_bytes, :removing)
   scan.each_point_within(edit terrain, reach, point => going.add(point))
-  remove_all(edit terrain, going)
-}
-
-// Returns how many of them the model had.
-fn remove_all(edit terrain: Mesh, take going: Sorter) -> Int {
   var removed = 0
   going.finish().each_point(point => { removed += Int(remove(edit terrain, point.at)) })
   removed

@@ -376,6 +376,22 @@ test "a replacement either changes nothing, or leaves some point within its outl
   })
 }
 
+test "the counts are right over dense transects, where walking is given up" with scenarios {
+  stored = List.filled_by(2000, i => plain.point(i / 2, i % 2 * 100_000))
+  between = List.filled_by(500, i => plain.point(i * 377 % 1000, 1 + i * 199))
+  given = lines_of(between + stored.filter(p => p.at.x % 5 == 0) + between[..7])
+  with_model(lines_of(stored), () => {
+    write_file("south", "0 0\n1 0\n1 50\n0 50\n")
+    if each(false, true) {
+      expect output("add m --replace south", given) == "500 added, 407 updated, 800 removed\n"
+    } else {
+      expect output("remove m", given) == "400 removed, 507 not found\n"
+    }
+
+    expect output("check m").starts_with("sound")
+  })
+}
+
 fn file_size() -> Int {
   (read_file_bytes("m/terrain.mesh") else panic("the model was made")).size
 }

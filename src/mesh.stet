@@ -27,6 +27,7 @@ pub type Mesh {
   pages: PageCache,
   pub summary: Summary,
   pub recent: Edge? = none,  // where the next walk starts
+  pub steps_walked: Size = 0,
 
   // A proof can't see into the file, so it follows each write in `records`. `reads_match` says that
   // every read so far has agreed with that, and is the condition of the claims about the mesh. They

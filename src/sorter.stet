@@ -85,6 +85,9 @@ pub fn Sorter.finish(take self) -> Sorted {
   Sorted { sorter: self, length }
 }
 
+// This includes repeats.
+pub fn Sorted.count(self) -> Size { @sorter.count }
+
 // Calls `visit` once for each location, with the last height that it was given.
 pub fn Sorted.each_point<E>(self, visit: fn(Point) fails E | io.Error) {
   var held: Point? = none
@@ -94,6 +97,14 @@ pub fn Sorted.each_point<E>(self, visit: fn(Point) fails E | io.Error) {
   })
 
   if held is some(last) { visit(last) }
+}
+
+// Calls `visit` with a location for each time that it was added after the first.
+pub fn Sorted.each_repeat<E>(self, visit: fn(Location) fails E | io.Error) {
+  var latest: Location? = none
+  @each_with_repeats(point => {
+    if replace(edit latest, point.at) == point.at { visit(point.at) }
+  })
 }
 
 // Repeats of a location come together, in the order they were added.

@@ -126,6 +126,7 @@ fn walk_across(edit mesh: Mesh, start: Edge, target: Location) -> Position {
       double_area(from.at, to.at, target) > 0
     }
 
+    mesh.steps_walked += 1
     triangle = mesh.triangle(edge)
     a = finite(triangle.a, edge).at
     b = finite(triangle.b, edge).at
@@ -180,6 +181,7 @@ fn walk_along_line(edit mesh: Mesh, start: Edge, target: Location) -> Position {
 
   var edge = start
   for _ in 0..mesh.step_limit() {
+    mesh.steps_walked += 1
     ghost = mesh.triangle(edge)
     if ghost.c is not none { fail damaged(edge, "is missing from the count of triangles") }
     a = finite(ghost.a, edge).at

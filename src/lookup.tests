@@ -1,0 +1,67 @@
+import system { FakeDisk }
+import ./audit { audit }
+import ./fixtures { mesh_of, scattered, stored_points }
+import ./geometry { Point }
+import ./plain { key, point }
+import ./remove { remove }
+import ./walk { has_point_at }
+
+with Fs, Disk, FileInfo, FileControl = FakeDisk.new()
+
+fn sorted(points: [Point]) -> Sorted {
+  var sorter = Sorter.new("model", 4096, :removing)
+  for each_point in points { sorter.add(each_point) }
+  sorter.finish()
+}
+
+fn transects() -> List<Point> { List.filled_by(2000, i => point(i / 2, i % 2 * 100_000)) }
+
+fn steps_to_remove(stored: [Point], listed: [Point]) -> Int {
+  var built = mesh_of(stored, 200)
+  start = built.steps_walked
+  sorted(listed).each_point(going => { _ = remove(edit built, going.at) })
+  built.steps_walked - start
+}
+
+test "between transects, each stored location is found once, with little walking" {
+  is_removing = each(false, true)
+  (stored, between) =
+    (transects(), scattered(1, 1000, 1000).map(p => point(p.at.x, 1 + p.at.y * 99)))
+  listed = stored.filter(p => p.at.x % 5 == 0)
+  needed = if is_removing { steps_to_remove(stored, listed) } else { 0 }
+  var built = mesh_of(stored, 200), found = List<(Int, Int)>()
+  start = built.steps_walked
+
+  // A location that's listed twice mustn't be taken for one that the mesh has.
+  each_candidate(
+    edit built,
+    sorted(between + listed + between + listed),
+    "model",
+    4096,
+    (edit searched, at, is_stored) => {
+      is_found = if is_removing {
+        remove(edit searched, at)
+      } else {
+        is_stored or has_point_at(edit searched, at)
+      }
+
+      if is_found { found.push((at.x, at.y)) }
+    },
+  )
+
+  expect found.sorted() == listed.map(p => key(p))
+  expect built.steps_walked - start <= needed + 4 * stored.size
+  _ = audit(edit built)
+  expect stored_points(edit built) == stored.filter(p => not is_removing or p.at.x % 5 != 0)
+}
+
+test "among scattered points, every location is walked to, and the mesh isn't read through" {
+  var built = mesh_of(scattered(1, 1000, 1_000_000)), visited = 0
+  wanted = scattered(2, each(0, 1, 30, 3000), 1_000_000)
+  each_candidate(edit built, sorted(wanted), "model", 4096, (edit searched, at, is_stored) => {
+    expect not is_stored and not has_point_at(edit searched, at)
+    visited += 1
+  })
+
+  expect visited == wanted.size
+}
