@@ -30,6 +30,22 @@ fn refusal(exit_code: Int, message: Str) -> CommandResult {
   CommandResult { exit_code, stderr: "terrain: {message}\n" }
 }
 
+test "a survey with a comment, commas and a repeat gives heights and a section" with scenarios {
+  with_model("", () => {
+    write_file("shots.txt", "# x,y,height\n10,10,3\n0,0,10\n\n10 0 12.001\n0 10 8\n10.000 10 20")
+    expect output("add m shots.txt") == "4 added, 1 updated\n"
+    expect run_command("add m", input: "5 5 99\n\n6 6 1.0005\n")
+      == refusal(2, "line 3: expected a number of metres, with no digit finer than a millimetre")
+    expect output("height m 5 5") == "10.000\n"
+    expect run_command("height m 10.001 5") == refusal(1, "that's outside the surveyed area")
+    expect output("section m -3 2 13 2 --step 4")
+      == "4.000 1.000 2.000 9.800\n8.000 5.000 2.000 10.600\n12.000 9.000 2.000 12.401\n"
+    write_file("corner.txt", "8 -2\n12 2\n12 -2\n")
+    expect output("points m --within corner.txt") == "10.000 0.000 12.001\n"
+    expect output("info m") == "points 4\ntriangles 2\npages 2\n"
+  })
+}
+
 test "an empty model can be read" with scenarios {
   with_model("", () => {
     expect output("info m") == "points 0\ntriangles 0\npages 1\n"
