@@ -4,8 +4,8 @@
 // cache. Together they're enough: if all the triangles run counterclockwise, meet edge to edge, and
 // end at one convex boundary, they cover what's inside it exactly once. And if no single edge wants
 // flipping, every triangle's circle is empty.
+import ./flip { needs_flip }
 import ./geometry { turn }
-import ./insert { needs_flip }
 import ./mesh { Mesh, Triangle }
 import ./page { Damaged }
 import ./record { Edge, damaged }

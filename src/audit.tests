@@ -2,8 +2,9 @@ import random
 import system { FakeDisk }
 import ./fixtures { circle, mesh_of, scattered, stored_triangles }
 import ./geometry { Point }
-import ./walk
+import ./insert { insert }
 import ./plain { GridPoint, on_grid, point }
+import ./walk
 
 with Fs, Disk, FileInfo, FileControl = FakeDisk.new()
 
@@ -16,7 +17,7 @@ test "the mesh is sound after every insertion" (survey: List<GridPoint>) {
   var built = mesh_of([])
   expect verdict(edit built) == "sound"
   for next in on_grid(survey) {
-    insert.insert(edit built, next)
+    insert(edit built, next)
     expect verdict(edit built) == "sound"
   }
 }
@@ -54,7 +55,7 @@ test "points on one circle make one mesh, in any order" {
   var built = mesh_of(survey)
   expect verdict(edit built) == "sound" and stored_triangles(edit built) == expected
 
-  insert.insert(edit built, point(0, 0))
+  insert(edit built, point(0, 0))
   expect verdict(edit built) == "sound"
   expect stored_triangles(edit built).all(corners => corners.has(point(0, 0)))
 }

@@ -8,13 +8,11 @@
 // This is Guibas and Stolfi's divide and conquer, done with those two flips. A base station can
 // have every other point as a neighbor, so it matters that n neighbors take n log n steps, and that
 // no list of them is held.
-import ./edits { flip_folds_one }
+import ./flip { flip_checked, is_ghost_or_counterclockwise, needs_flip }
 import ./geometry { Location, should_flip, turn }
-import ./insert { flip, needs_flip }
 import ./mesh { Mesh }
-import ./page { Damaged }
-import ./record { Corner, Edge, damaged }
-import ./soundness { is_rearranged, is_upright, upright_from_any_edge }
+import ./record { Edge, damaged }
+import ./soundness { is_rearranged }
 import ./walk { finite }
 
 // Infinity counts as a neighbor of a point on the boundary.
@@ -64,7 +62,7 @@ pub fn shrink_ring(edit mesh: Mesh, start: Edge) -> Edge {
     for _ in 4..ring_at(edit mesh, ghost).size {
       invariant if mesh.reads_match and was.is_sound() { is_rearranged(was, mesh.records) }
 
-      ghost = flip_upright(edit mesh, mesh.twin(ghost.previous()))
+      ghost = flip_checked(edit mesh, mesh.twin(ghost.previous()))
     }
 
     return ghost
@@ -115,7 +113,7 @@ fn sew(edit mesh: Mesh, before: Edge, seam: Edge, after: Edge) -> Edge {
     }
 
     if turn(finite(triangle.a, base).at, from, to) <= 0 { return base }
-    base = flip_upright(edit mesh, spoke)
+    base = flip_checked(edit mesh, spoke)
   }
 
   fail damaged(seam, "starts flips that never end")
@@ -140,53 +138,13 @@ fn ear_corner(edit mesh: Mesh, base: Edge, way: Way, end: Edge) -> Location? {
 
     if spoke == end { return none }
     beside = mesh.triangle(spoke)
-    if not has_area(beside.b, beside.c, across) { return none }
+    if not is_ghost_or_counterclockwise(beside.b, beside.c, across) { return none }
     if not needs_flip(beside.b, beside.c, across, mesh.corner(beside.bc.previous())) {
       return finite(if way == :earlier { beside.b } else { beside.c }, spoke).at
     }
 
-    _ = flip_upright(edit mesh, spoke.next())
+    _ = flip_checked(edit mesh, spoke.next())
   }
 
   fail damaged(base, "starts flips that never end")
 }
-
-// The corners run counterclockwise around some area, or they're a ghost's.
-pub fn has_area(a: Corner, b: Corner, c: Corner) -> Bool {
-  claim result == is_upright(a, b, c)
-
-  (some(p), some(q), some(r)) = (a, b, c) else return true
-  turn(p.at, q.at, r.at) > 0
-}
-
-// Flips an edge, and folds nothing.
-fn flip_upright(edit mesh: Mesh, edge: Edge) -> Edge {
-  spec was = old mesh.records
-  claim if succeeds and mesh.reads_match and was.is_sound() { is_rearranged(was, mesh.records) }
-  claim old mesh.reads_match or not mesh.reads_match
-
-  flipped = flip_to_flat(edit mesh, edge)
-  triangle = mesh.triangle(flipped)
-  if not has_area(triangle.a, triangle.b, triangle.c) { fail would_fold(edge) }
-  proof if mesh.reads_match { upright_from_any_edge(mesh.records, flipped) }
-  flipped
-}
-
-// Flips an edge, and folds nothing but perhaps the triangle that it returns.
-pub fn flip_to_flat(edit mesh: Mesh, edge: Edge) -> Edge {
-  spec was = old mesh.records
-  claim if succeeds and mesh.reads_match and was.is_sound() {
-    mesh.records.is_sound_except(result) and mesh.records.has_points_of(was)
-  }
-
-  claim old mesh.reads_match or not mesh.reads_match
-
-  near = mesh.triangle(edge)
-  far = mesh.triangle(near.ab)
-  if near.c?.at == far.c?.at or not has_area(near.c, far.c, near.b) { fail would_fold(edge) }
-  flipped = flip(edit mesh, edge, near, far)
-  proof if mesh.reads_match and was.is_sound() { flip_folds_one(was, mesh.records, edge, flipped) }
-  flipped
-}
-
-fn would_fold(edge: Edge) -> Damaged { damaged(edge, "would be folded over by a flip") }

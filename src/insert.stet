@@ -2,14 +2,15 @@
 // Delaunay again.
 import ./edits {
   can_flip, can_split, fan_fits_in_pages, flip_keeps_sound, flip_widens_fan, halves_are_upright,
-  is_fan, is_flip, is_in, is_inside, is_joined, is_on_edge, is_part_way_round, is_split, keeps_rim,
-  only_sets_height, patch_keeps_links, split_keeps_links, split_keeps_sound, step_round,
+  is_fan, is_in, is_inside, is_joined, is_on_edge, is_part_way_round, is_split, only_sets_height,
+  patch_keeps_links, split_keeps_links, split_keeps_sound, step_round,
 }
-import ./geometry { Point, flip_does_not_fold, should_flip, turn }
+import ./flip { flip, force_flip, needs_flip }
+import ./geometry { Point }
 import ./mesh { Mesh, Triangle }
 import ./page { Damaged }
-import ./record { Corner, Edge, damaged }
-import ./soundness { adds_point, is_upright, same_triangle, upright_from_any_edge }
+import ./record { Edge, damaged, real_count }
+import ./soundness { adds_point, same_triangle, upright_from_any_edge }
 import ./walk { locate }
 
 // Adds the point, or sets the height of the one that's already at its location.
@@ -192,11 +193,6 @@ fn set_height(edit mesh: Mesh, start: Edge, point: Point) {
   fail damaged(start, "is in a ring that never closes")
 }
 
-// 1 for a real triangle, and 0 for a ghost.
-pub fn real_count(a: Corner, b: Corner, c: Corner) -> Int {
-  Int(a is not none and b is not none and c is not none)
-}
-
 // Replaces the edge's triangle with three that meet at the point. Its page needs room for two more.
 fn split(edit mesh: Mesh, ab: Edge, point: Point) {
   claim if succeeds and mesh.reads_match and can_split(old mesh.records, ab, point) {
@@ -292,113 +288,3 @@ fn restore_delaunay(edit mesh: Mesh, start: Edge, rim_size: Int) {
 }
 
 fn endless_flips(start: Edge) -> Damaged { damaged(start, "starts flips that never end") }
-
-// The edge runs from `a` to `b`, and `left` and `right` are the far corners on its two sides. An
-// edge to infinity is flipped where the boundary has a dent, which fills the dent with a triangle.
-pub inline fn needs_flip(a: Corner, b: Corner, left: Corner, right: Corner) -> Bool {
-  // Such a flip folds nothing, at the boundary or inside it.
-  claim if result and is_upright(a, b, left) and is_upright(b, a, right) {
-    left?.at != right?.at and is_upright(a, right, left) and is_upright(left, right, b)
-  }
-
-  (some(on_left), some(on_right)) = (left, right) else return false
-  proof if (a, b) is (some(from), some(to))
-      and is_upright(a, b, left)
-      and is_upright(b, a, right)
-      and should_flip(from.at, to.at, on_left.at, on_right.at) {
-    flip_does_not_fold(from.at, to.at, on_left.at, on_right.at)
-  }
-
-  match (a, b) {
-    (some(from), some(to)) => should_flip(from.at, to.at, on_left.at, on_right.at)
-    (some(from), none) => turn(from.at, on_right.at, on_left.at) > 0
-    (none, some(to)) => turn(on_right.at, to.at, on_left.at) > 0
-    (none, none) => false
-  }
-}
-
-fn force_flip(edit mesh: Mesh, edge: Edge) -> Edge {
-  claim if succeeds and mesh.reads_match and can_flip(old mesh.records, edge) {
-    mesh.records.links_agree() and is_flip(old mesh.records, mesh.records, edge, result)
-  }
-
-  claim old mesh.reads_match or not mesh.reads_match
-
-  near = mesh.triangle(edge)
-  far = mesh.triangle(near.ab)
-  flip(edit mesh, edge, near, far)
-}
-
-// Turns triangles abc and bad into adc and bcd, in the same two records. `edge` is ab, and the
-// result is ad.
-pub inline fn flip(edit mesh: Mesh, edge: Edge, near: Triangle, far: Triangle) -> Edge {
-  spec was = old mesh.records
-  spec is_ready =
-    can_flip(was, edge) and near == was.triangle(edge) and far == was.triangle(near.ab)
-  claim if succeeds and is_ready {
-    mesh.records.links_agree() and is_flip(was, mesh.records, edge, result)
-  }
-
-  claim old mesh.reads_match or not mesh.reads_match
-
-  claim if succeeds { mesh.records.page_count == was.page_count }
-
-  (a, b, c, d) = (near.a, near.b, near.c, far.c)
-  mesh.summary.triangles += real_count(a, d, c) + real_count(b, c, d)
-  mesh.summary.triangles -= real_count(a, b, c) + real_count(b, a, d)
-
-  // Either record can take either triangle, so choose what keeps more neighbors in one page.
-  twin = near.ab
-  spec patch = (edge, twin, twin)
-  proof if is_ready {
-    prove is_joined(was, edge) and is_joined(was, twin)
-    prove not same_triangle(edge, twin)
-    prove not is_in(near.bc, patch) and not is_in(near.ca, patch)
-    prove not is_in(far.bc, patch) and not is_in(far.ca, patch)
-  }
-
-  ad = if pull(near.ca, edge, twin) + pull(far.bc, edge, twin)
-      >= pull(near.bc, edge, twin) + pull(far.ca, edge, twin) {
-    mesh.set_corner(edge.next(), d)
-    mesh.set_corner(twin.next(), c)
-    mesh.join(edge, far.bc)
-    mesh.join(twin, near.bc)
-    mesh.join(edge.next(), twin.next())
-    edge
-  } else {
-    mesh.set_corner(edge, d)
-    mesh.set_corner(twin, c)
-    mesh.join(edge, far.ca)
-    mesh.join(twin, near.ca)
-    mesh.join(edge.previous(), twin.previous())
-    twin.next()
-  }
-
-  proof if is_ready {
-    now = mesh.records
-    prove is_flip(was, now, edge, ad)
-    prove is_joined(now, edge)
-    prove is_joined(now, twin)
-    prove keeps_rim(was, now, patch, edge)
-    prove keeps_rim(was, now, patch, twin)
-
-    // Outside the two triangles, only their four neighbors' links can have changed.
-    prove every other: Edge {
-      is_in(other, patch)
-        or other == near.bc
-        or other == near.ca
-        or other == far.bc
-        or other == far.ca
-        or now.twin(other) == was.twin(other)
-    }
-
-    patch_keeps_links(was, now, patch)
-  }
-
-  ad
-}
-
-// Positive if the neighbor is in the first record's page, and negative if it's in the second's.
-fn pull(neighbor: Edge, first: Edge, second: Edge) -> Int {
-  Int(neighbor.page == first.page) - Int(neighbor.page == second.page)
-}

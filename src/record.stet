@@ -160,3 +160,8 @@ fn store_48(edit page: [u8], at: Int, number: Int) {
   page.store_le32(at, u32(number % (1 << 32)))
   page.store_le16(at + 4, u16(number / (1 << 32)))
 }
+
+// 1 for a real triangle, and 0 for a ghost.
+pub fn real_count(a: Corner, b: Corner, c: Corner) -> Int {
+  Int(a is not none and b is not none and c is not none)
+}

@@ -1,11 +1,11 @@
 // Takes a point out, by flipping its edges away until it has three neighbors, and then merging its
 // three triangles into one.
 import ./edits { is_merge, merge_keeps_sound }
-import ./fan { flip_to_flat, has_area, ring_at, shrink_ring }
+import ./fan { ring_at, shrink_ring }
+import ./flip { flip_half_checked, is_ghost_or_counterclockwise, needs_flip }
 import ./geometry { Location }
-import ./insert { needs_flip, real_count }
 import ./mesh { Mesh }
-import ./record { Edge, damaged }
+import ./record { Edge, damaged, real_count }
 import ./soundness { keeps_other_points }
 import ./walk { finite, locate }
 
@@ -70,16 +70,18 @@ fn leave_three_spokes(edit mesh: Mesh, start: Edge) -> Edge {
     // The end of a line has one neighbor and infinity. It gains the next point along.
     2 => {
       to_neighbor = if near.b is none { near.ca } else { spoke }
-      flip_to_flat(edit mesh, to_neighbor.next()).previous()
+      flip_half_checked(edit mesh, to_neighbor.next()).previous()
     }
     3 => spoke
     4 => {
       // Flipping one spoke joins the neighbors on its two sides, so it chooses the diagonal.
       far = mesh.triangle(mesh.twin(near.ca.previous()))
       (p, q, r, s) = (near.b, near.c, far.b, far.c)
-      joins_p_and_r =
-        p != r and has_area(p, q, r) and has_area(r, s, p) and not needs_flip(r, p, q, s)
-      flip_to_flat(edit mesh, if joins_p_and_r { near.ca } else { spoke })
+      joins_p_and_r = p != r
+        and is_ghost_or_counterclockwise(p, q, r)
+        and is_ghost_or_counterclockwise(r, s, p)
+        and not needs_flip(r, p, q, s)
+      flip_half_checked(edit mesh, if joins_p_and_r { near.ca } else { spoke })
     }
     else => fail damaged(spoke, "is in a ring that flips don't shrink")
   }
@@ -98,7 +100,7 @@ fn merge(edit mesh: Mesh, spoke: Edge, hub: Location) {
   second = mesh.triangle(first.ca)
   third = mesh.triangle(second.ca)
   (p, q, r) = (first.b, second.b, third.b)
-  if first.a?.at != hub or third.ca != spoke or not has_area(r, p, q) {
+  if first.a?.at != hub or third.ca != spoke or not is_ghost_or_counterclockwise(r, p, q) {
     fail damaged(spoke, "can't be merged with its neighbors")
   }
 

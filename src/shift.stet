@@ -1,6 +1,7 @@
 // Moves points by a constant amount.
+import ./flip { needs_flip }
 import ./geometry { Coordinate, Height, Location, Point }
-import ./insert { insert, needs_flip }
+import ./insert { insert }
 import ./mesh { Mesh, Summary }
 import ./outline { Outline }
 import ./page { PageNumber }
