@@ -9,41 +9,49 @@ import ./mesh { Mesh }
 import ./page { Damaged }
 import ./scan
 import ./sorter { Sorted, Sorter }
+import ./walk { has_point_at }
 
 // Reading and sorting a point takes about as long as this many steps of a walk.
 const steps_per_point = 12
 
-// Calls `visit` once with each wanted location, but may leave out any that the mesh doesn't have.
-// The last argument is true if the mesh is known to have it. `visit` may remove that one point.
+// Calls `visit` once with each wanted location that the mesh has. `visit` may remove that one
+// point.
 //
+// It walks to one location after another, until that proves slow, and finds the rest by sorting.
 // One sorter gets `sorting_bytes`, and may make a file in `folder`.
-pub fn each_candidate(
+pub fn each_stored(
   edit mesh: Mesh,
   wanted: Sorted,
   folder: Path,
   sorting_bytes: Int,
-  visit: fn(edit Mesh, Location, Bool) fails Damaged | io.Error,
+  visit: fn(edit Mesh, Location) fails Damaged | io.Error,
 ) {
-  var rest = Sorter.new(folder, sorting_bytes, :removing), done = 0
-  (start, stored) = (mesh.steps_walked, mesh.summary.points)
+  stored = mesh.summary.points
+  var rest = Sorter.new(folder, sorting_bytes, :removing)
+  var is_walking = true, walks = 0, steps = 0
   wanted.each_point(point => {
-    if rest.count > 0 or should_sort(mesh.steps_walked - start, done, wanted.count(), stored) {
-      rest.add(point)
+    if is_walking and should_sort(steps, walks, wanted.count(), stored) { is_walking = false }
+    if is_walking {
+      start = mesh.steps_walked
+      is_stored = has_point_at(edit mesh, point.at)
+      steps += mesh.steps_walked - start
+      walks += 1
+      if is_stored { visit(edit mesh, point.at) }
     } else {
-      visit(edit mesh, point.at, false)
-      done += 1
+      rest.add(point)
     }
   })
 
-  if rest.count == 0 { return }
-  scan.each_point(edit mesh, point => rest.add(point))
-  rest.finish().each_repeat(at => visit(edit mesh, at, true))
+  if not is_walking {
+    scan.each_point(edit mesh, point => rest.add(point))
+    rest.finish().each_repeat(at => visit(edit mesh, at))
+  }
 }
 
-// Walking to `done` of the wanted locations took `steps`. Says whether that's enough to judge by,
-// and whether at that rate, walking to all of them is slower than sorting them with the stored
+// The first `walks` took `steps` in all. Says whether that's enough to judge by, and whether at
+// that rate, walking to all the wanted locations is slower than sorting them with the stored
 // points.
-fn should_sort(steps: Int, done: Int, wanted: Int, stored: Int) -> Bool {
+fn should_sort(steps: Int, walks: Int, wanted: Int, stored: Int) -> Bool {
   points = wanted + stored
-  steps > points and i128(steps) * wanted > i128(steps_per_point * points) * done
+  steps > points and i128(steps) * wanted > i128(steps_per_point * points) * walks
 }

@@ -4,7 +4,6 @@ import ./fixtures { mesh_of, scattered, stored_points }
 import ./geometry { Point }
 import ./plain { key, point }
 import ./remove { remove }
-import ./walk { has_point_at }
 
 with Fs, Disk, FileInfo, FileControl = FakeDisk.new()
 
@@ -33,21 +32,11 @@ test "between transects, each stored location is found once, with little walking
   start = built.steps_walked
 
   // A location that's listed twice mustn't be taken for one that the mesh has.
-  each_candidate(
-    edit built,
-    sorted(between + listed + between + listed),
-    "model",
-    4096,
-    (edit searched, at, is_stored) => {
-      is_found = if is_removing {
-        remove(edit searched, at)
-      } else {
-        is_stored or has_point_at(edit searched, at)
-      }
-
-      if is_found { found.push((at.x, at.y)) }
-    },
-  )
+  wanted = sorted(between + listed + between + listed)
+  each_stored(edit built, wanted, "model", 4096, (edit searched, at) => {
+    if is_removing { expect remove(edit searched, at) }
+    found.push((at.x, at.y))
+  })
 
   expect found.sorted() == listed.map(p => key(p))
   expect built.steps_walked - start <= needed + 4 * stored.size
@@ -55,13 +44,16 @@ test "between transects, each stored location is found once, with little walking
   expect stored_points(edit built) == stored.filter(p => not is_removing or p.at.x % 5 != 0)
 }
 
+// The caches are too small for the mesh, so reading it through would show in the pages read.
 test "among scattered points, every location is walked to, and the mesh isn't read through" {
-  var built = mesh_of(scattered(1, 1000, 1_000_000)), visited = 0
-  wanted = scattered(2, each(0, 1, 30, 3000), 1_000_000)
-  each_candidate(edit built, sorted(wanted), "model", 4096, (edit searched, at, is_stored) => {
-    expect not is_stored and not has_point_at(edit searched, at)
-    visited += 1
-  })
+  mesh_of(scattered(1, 1000, 1_000_000)).commit()
+  wanted = sorted(scattered(2, each(0, 1, 30, 3000), 1_000_000))
+  var walked = Mesh.open("model", :read_only, 8)
+  wanted.each_point(p => { expect not has_point_at(edit walked, p.at) })
 
-  expect visited == wanted.size
+  var searched = Mesh.open("model", :read_only, 8), found = 0
+  each_stored(edit searched, wanted, "model", 4096, (edit _, _) => { found += 1 })
+  expect found == 0
+  expect searched.steps_walked == walked.steps_walked
+  expect searched.pages_read() == walked.pages_read()
 }

@@ -155,9 +155,7 @@ fn replace_reach(model: cli.File, input: cli.FileOrDash?, within: cli.File, memo
   // The cache gets half of the memory, and two sorters at a time get a quarter each. One is the
   // survey's. The other is the lookup's, and once that has ended, the clearing's.
   claim before Sorter.new(_, bytes, _) { bytes == memory.bytes / 4 }
-  claim before Sorter.new(_, _, _) {
-    Sorter.new.calls.size < 2 or lookup.each_candidate returned _
-  }
+  claim before Sorter.new(_, _, _) { Sorter.new.calls.size < 2 or lookup.each_stored returned _ }
 
   claim Sorter.new.calls.size <= 3
   claim before Mesh.open(_, _, pages) { pages == memory.bytes / 2 / page_size }
@@ -179,15 +177,9 @@ fn replace_reach(model: cli.File, input: cli.FileOrDash?, within: cli.File, memo
   var terrain = Mesh.open(model.path(), :read_write, memory.bytes / 2 / page_size)
   before = terrain.summary.points
   var measured_again = 0, locations = 0
-  lookup.each_candidate(
-    edit terrain,
-    coming,
-    model.path(),
-    quarter,
-    (edit searched, at, is_stored) => {
-      measured_again += Int(is_stored or walk.has_point_at(edit searched, at))
-    },
-  )
+  lookup.each_stored(edit terrain, coming, model.path(), quarter, (edit _, _) => {
+    measured_again += 1
+  })
 
   _ = clear(edit terrain, reach, model, quarter)
   coming.each_point(point => {
@@ -216,7 +208,7 @@ fn remove_listed(model: cli.File, list: cli.FileOrDash?, memory: Memory) {
   going = sorter.finish()
 
   var terrain = Mesh.open(model.path(), :read_write, memory.bytes / 2 / page_size), removed = 0
-  lookup.each_candidate(edit terrain, going, model.path(), quarter, (edit searched, at, _) => {
+  lookup.each_stored(edit terrain, going, model.path(), quarter, (edit searched, at) => {
     removed += Int(remove(edit searched, at))
   })
 

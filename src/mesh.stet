@@ -26,8 +26,8 @@ pub data Triangle { a: Corner, b: Corner, c: Corner, ab: Edge, bc: Edge, ca: Edg
 pub type Mesh {
   pages: PageCache,
   pub summary: Summary,
-  pub recent: Edge? = none,  // where the next walk starts
-  pub steps_walked: Size = 0,
+  pub recent: Edge? = none,    // where the next walk starts
+  pub steps_walked: Size = 0,  // by all walks, since the mesh was opened
 
   // A proof can't see into the file, so it follows each write in `records`. `reads_match` says that
   // every read so far has agreed with that, and is the condition of the claims about the mesh. They
