@@ -13,6 +13,7 @@ import ./page { Damaged, page_size }
 import ./page_cache { ModelFull, PageCache }
 import ./page_file { FolderProblem }
 import ./profile
+import ./reach { Replaced, clear_reach, is_any_within, replace_reach }
 import ./remove { remove }
 import ./scan
 import ./section { Line }
@@ -20,7 +21,6 @@ import ./shift { Offset, OutOfRange, shift_all, shift_within }
 import ./sorter { Sorter }
 import ./surface { height_at }
 import ./survey { BadLine, Metres, metres, point_text }
-import ./walk
 
 // Keeps a terrain model on disk, as a Delaunay mesh. MODEL is a folder, and lengths are in metres.
 data Options {
@@ -149,9 +149,7 @@ fn add(model: cli.File, input: cli.FileOrDash?, memory: Memory) {
   print_line("{added} added, {count - added} updated")
 }
 
-// All of the reach is cleared before any of it is filled, even the points that are measured again.
-// So the new triangles go in the pages that the old ones leave, wherever the new points are.
-fn replace_reach(model: cli.File, input: cli.FileOrDash?, within: cli.File, memory: Memory) {
+fn add_replacing(model: cli.File, input: cli.FileOrDash?, within: cli.File, memory: Memory) {
   // The cache gets half of the memory, and two sorters at a time get a quarter each. One is the
   // survey's. The other is the lookup's, and once that has ended, the clearing's.
   claim before Sorter.new(_, bytes, _) { bytes == memory.bytes / 4 }
@@ -172,25 +170,13 @@ fn replace_reach(model: cli.File, input: cli.FileOrDash?, within: cli.File, memo
   count = sorter.count
   if count == 0 { fail Refusal.empty_survey }
   coming = sorter.finish()
-  if not reach.selects_any(coming) { fail Refusal.survey_elsewhere }
+  if not is_any_within(coming, reach) { fail Refusal.survey_elsewhere }
 
   var terrain = Mesh.open(model.path(), :read_write, memory.bytes / 2 / page_size)
-  before = terrain.summary.points
-  var measured_again = 0, locations = 0
-  lookup.each_stored(edit terrain, coming, model.path(), quarter, (edit _, _) => {
-    measured_again += 1
-  })
-
-  _ = clear(edit terrain, reach, model, quarter)
-  coming.each_point(point => {
-    insert(edit terrain, point)
-    locations += 1
-  })
-
-  added = locations - measured_again
-  removed = before + added - terrain.summary.points
+  Replaced { added, updated, removed } =
+    replace_reach(edit terrain, reach, coming, model.path(), quarter)
   terrain.commit()
-  print_line("{added} added, {count - added} updated, {removed} removed")
+  print_line("{added} added, {updated} updated, {removed} removed")
 }
 
 // This takes its turn as `add` does.
@@ -225,19 +211,9 @@ fn remove_within(model: cli.File, within: cli.File, memory: Memory) {
   reach = outline.read(within.path())
   half = memory.bytes / 2
   var terrain = Mesh.open(model.path(), :read_write, half / page_size)
-  removed = clear(edit terrain, reach, model, half)
+  removed = clear_reach(edit terrain, reach, model.path(), half)
   terrain.commit()
   print_line("{removed} removed")
-}
-
-// Removes the points within the outline, and returns their number. They're all found first, since a
-// removal moves other points between pages.
-fn clear(edit terrain: Mesh, reach: Outline, model: cli.File, sorting_bytes: Int) -> Int {
-  var going = Sorter.new(model.path(), sorting_bytes, :removing)
-  scan.each_point_within(edit terrain, reach, point => going.add(point))
-  var removed = 0
-  going.finish().each_point(point => { removed += Int(remove(edit terrain, point.at)) })
-  removed
 }
 
 // The points are chosen once it's this command's turn, so no other change can come in between.
@@ -310,7 +286,7 @@ fn run(options: Options) {
     :create(model) => mesh.create(model.path())
     :add(model, input, resurvey) => match resurvey.replacing {
       none => add(model, input, memory)
-      some(within) => replace_reach(model, input, within, memory)
+      some(within) => add_replacing(model, input, within, memory)
     }
     :remove(model, list, area) => match (list, area.within) {
       (_, none) => remove_listed(model, list, memory)

@@ -4,7 +4,6 @@
 // is halved again and again, and each part keeps only the sides that could tell its points apart.
 import io
 import ./geometry { Coordinate, Location, Point, double_area, turn }
-import ./sorter { Sorted }
 import ./survey { BadLine }
 
 const min_corners = 3
@@ -167,22 +166,23 @@ pub fn Outline.select(self, points: [Point]) -> List<Point> {
   selected
 }
 
-// This ends a search early.
-data Found {}
-
-pub fn Outline.selects_any(self, points: Sorted) -> Bool {
+// `produce` passes any number of points to the function that it's given. This selects from them a
+// batch at a time, and calls `visit` with each one that's selected.
+pub fn Outline.each_selected<E>(
+  self,
+  produce: fn(fn(Point) fails E) fails E,
+  visit: fn(Point) fails E,
+) {
   var batch = List<Point>()
-  points.each_point(point => {
+  produce(point => {
     batch.push(point)
     if batch.size == batch_size {
-      if not @select(batch).is_empty() { fail Found {} }
+      for selected in @select(batch) { visit(selected) }
       batch.clear()
     }
-  }) catch Found(_) {
-    return true
-  }
+  })
 
-  not @select(batch).is_empty()
+  for selected in @select(batch) { visit(selected) }
 }
 
 // Sets the verdicts of the points whose indexes are in `batch`. `is_odd` says that their rays cross

@@ -1,8 +1,6 @@
-import system { FakeDisk }
 import ./fixtures { scattered }
 import ./geometry { max_coordinate }
 import ./plain { GridPoint, on_grid, point }
-import ./sorter { Sorter }
 
 fn outline_of(corners: [Point]) -> Outline { Outline.new(corners.map(corner => corner.at)) }
 
@@ -49,17 +47,4 @@ test "a side across the whole range is exact to the millimetre" {
   outline = outline_of([point(-far, -far), point(far, far), point(-far, far)])
   points = List.filled_by(9, i => point(far - 2 + i % 3, far - 2 + i / 3))
   expect outline.select(points) == points.filter(p => p.at.y >= p.at.x)
-}
-
-test "one point within the outline is found, wherever it comes among the batches"
-    with Fs, Disk, FileInfo, FileControl = FakeDisk.new() {
-  var sorter = Sorter.new("scratch", 8 << 20, :inserting), in_order = List<Point>()
-  for x in 0..2 * batch_size + each(0, 1) { sorter.add(point(x, 0)) }
-  sorted = sorter.finish()
-  sorted.each_point(p => in_order.push(p))
-  for index in [0, batch_size - 1, batch_size, in_order.size - 1] {
-    expect outline_of([in_order[index]]).selects_any(sorted)
-  }
-
-  expect not outline_of([point(0, 1)]).selects_any(sorted)
 }

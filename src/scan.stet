@@ -2,7 +2,7 @@
 import io
 import ./geometry { Point }
 import ./mesh { Mesh, Triangle }
-import ./outline { Outline, batch_size }
+import ./outline { Outline }
 import ./page { Damaged }
 import ./record { Edge }
 
@@ -35,16 +35,7 @@ pub fn each_point_within<E>(
   outline: Outline,
   visit: fn(Point) fails E | Damaged | io.Error,
 ) {
-  var batch = List<Point>()
-  each_point(edit mesh, point => {
-    batch.push(point)
-    if batch.size == batch_size {
-      for selected in outline.select(batch) { visit(selected) }
-      batch.clear()
-    }
-  })
-
-  for selected in outline.select(batch) { visit(selected) }
+  outline.each_selected(offer => each_point(edit mesh, offer), visit)
 }
 
 // Calls `visit` with all three edges of every triangle and ghost.

@@ -1,5 +1,6 @@
 import system { FakeDisk }
 import ./fixtures { mesh_of, scattered }
+import ./outline { batch_size }
 import ./plain { GridPoint, key, on_grid, point }
 
 with Fs, Disk, FileInfo, FileControl = FakeDisk.new()
