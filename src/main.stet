@@ -4,20 +4,19 @@ import io
 import settings
 import system
 import ./audit { audit }
-import ./geometry { Coordinate, Location, Point }
+import ./change { Refusal, Request, carry_out }
+import ./geometry { Coordinate, Location }
 import ./insert { insert }
-import ./lookup
 import ./mesh { Mesh }
-import ./outline { Outline, OutlineProblem }
+import ./outline { OutlineProblem }
 import ./page { Damaged, page_size }
 import ./page_cache { ModelFull, PageCache }
 import ./page_file { FolderProblem }
 import ./profile
-import ./reach { Replaced, clear_reach, is_any_within, replace_reach }
 import ./remove { remove }
 import ./scan
 import ./section { Line }
-import ./shift { Offset, OutOfRange, shift_all, shift_within }
+import ./shift { Offset, OutOfRange, shift_all }
 import ./sorter { Sorter }
 import ./surface { height_at }
 import ./survey { BadLine, Metres, metres, point_text }
@@ -111,12 +110,6 @@ Memory is Shown, FromText {
 
 data Outside {}
 
-table Refusal      | message: LogLine {
-  list_and_outline | "give either a list or an outline, and not both"
-  empty_survey     | "the survey has no points, so nothing was replaced within the outline"
-  survey_elsewhere | "the survey has no points within the outline, so nothing was replaced"
-}
-
 // Unlike Console.print, this fails if the line can't be written.
 fn print_line(line: Str) { io.with_stdout(print => print("{line}\n")) }
 
@@ -126,127 +119,14 @@ fn open_to_read(model: cli.File, memory: Memory) -> Mesh {
   Mesh.open(model.path(), :read_only, memory.bytes / page_size)
 }
 
-// The whole survey is read before the model is locked. So a bad line changes nothing, and a slow
-// input keeps nobody waiting, even if it's piped from a command that's reading the same model.
-fn add(model: cli.File, input: cli.FileOrDash?, memory: Memory) {
-  // The sorter and the cache get half of the memory each.
-  claim before Sorter.new(_, bytes, _) { bytes == memory.bytes / 2 }
-  claim before Mesh.open(_, _, pages) { pages == memory.bytes / 2 / page_size }
+fn change_model(model: cli.File, request: Request, memory: Memory) {
+  claim before carry_out(_, _, bytes) { bytes == memory.bytes }
+  claim carry_out.calls.size <= 1
 
   // It only says that it's done once the change is committed.
   claim before io.with_stdout(_) { page_file.settle returned _ }
 
-  page_file.require_model(model.path())
-  half = memory.bytes / 2
-  var sorter = Sorter.new(model.path(), half, :inserting)
-  survey.each_point(input?.path(), point => sorter.add(point))
-
-  var terrain = Mesh.open(model.path(), :read_write, half / page_size)
-  (count, before) = (sorter.count, terrain.summary.points)
-  sorter.finish().each_point(point => insert(edit terrain, point))
-  added = terrain.summary.points - before
-  terrain.commit()
-  print_line("{added} added, {count - added} updated")
-}
-
-fn add_replacing(model: cli.File, input: cli.FileOrDash?, within: cli.File, memory: Memory) {
-  // The cache gets half of the memory, and two sorters at a time get a quarter each. One is the
-  // survey's. The other is the lookup's, and once that has ended, the clearing's.
-  claim before Sorter.new(_, bytes, _) { bytes == memory.bytes / 4 }
-  claim before Sorter.new(_, _, _) { Sorter.new.calls.size < 2 or lookup.each_stored returned _ }
-
-  claim Sorter.new.calls.size <= 3
-  claim before Mesh.open(_, _, pages) { pages == memory.bytes / 2 / page_size }
-
-  // The clearing and the filling are one change, so nobody sees one without the other.
-  claim Mesh.open.calls.size <= 1
-  claim before io.with_stdout(_) { page_file.settle returned _ }
-
-  page_file.require_model(model.path())
-  reach = outline.read(within.path())
-  quarter = memory.bytes / 4
-  var sorter = Sorter.new(model.path(), quarter, :inserting)
-  survey.each_point(input?.path(), point => sorter.add(point))
-  count = sorter.count
-  if count == 0 { fail Refusal.empty_survey }
-  coming = sorter.finish()
-  if not is_any_within(coming, reach) { fail Refusal.survey_elsewhere }
-
-  var terrain = Mesh.open(model.path(), :read_write, memory.bytes / 2 / page_size)
-  Replaced { added, updated, removed } =
-    replace_reach(edit terrain, reach, coming, model.path(), quarter)
-  terrain.commit()
-  print_line("{added} added, {updated} updated, {removed} removed")
-}
-
-// This takes its turn as `add` does.
-fn remove_listed(model: cli.File, list: cli.FileOrDash?, memory: Memory) {
-  // The cache gets half of the memory, and two sorters get a quarter each.
-  claim before Sorter.new(_, bytes, _) { bytes == memory.bytes / 4 }
-  claim Sorter.new.calls.size <= 2
-  claim before Mesh.open(_, _, pages) { pages == memory.bytes / 2 / page_size }
-  claim before io.with_stdout(_) { page_file.settle returned _ }
-
-  page_file.require_model(model.path())
-  quarter = memory.bytes / 4
-  var sorter = Sorter.new(model.path(), quarter, :removing)
-  survey.each_location(list?.path(), at => sorter.add(Point { at, height: 0 }))
-  going = sorter.finish()
-
-  var terrain = Mesh.open(model.path(), :read_write, memory.bytes / 2 / page_size), removed = 0
-  lookup.each_stored(edit terrain, going, model.path(), quarter, (edit searched, at) => {
-    removed += Int(remove(edit searched, at))
-  })
-
-  terrain.commit()
-  print_line("{removed} removed, {going.count() - removed} not found")
-}
-
-fn remove_within(model: cli.File, within: cli.File, memory: Memory) {
-  claim before Sorter.new(_, bytes, _) { bytes == memory.bytes / 2 }
-  claim before Mesh.open(_, _, pages) { pages == memory.bytes / 2 / page_size }
-  claim before io.with_stdout(_) { page_file.settle returned _ }
-
-  page_file.require_model(model.path())
-  reach = outline.read(within.path())
-  half = memory.bytes / 2
-  var terrain = Mesh.open(model.path(), :read_write, half / page_size)
-  removed = clear_reach(edit terrain, reach, model.path(), half)
-  terrain.commit()
-  print_line("{removed} removed")
-}
-
-// The points are chosen once it's this command's turn, so no other change can come in between.
-fn shift_points(model: cli.File, offset: Offset, within: cli.File?, memory: Memory) {
-  // The cache gets half of the memory, and two sorters get a quarter each.
-  claim before Sorter.new(_, bytes, _) { bytes == memory.bytes / 4 }
-  claim Sorter.new.calls.size <= 2
-  claim before Mesh.open(_, _, pages) { pages == memory.bytes / 2 / page_size }
-
-  // It's one change, so nobody sees points that have left and not yet arrived.
-  claim Mesh.open.calls.size <= 1
-  claim before io.with_stdout(_) { page_file.settle returned _ }
-
-  page_file.require_model(model.path())
-  reach = within.map(file => outline.read(file.path()))
-  var terrain = Mesh.open(model.path(), :read_write, memory.bytes / 2 / page_size)
-  before = terrain.summary.points
-  moved = {
-    if reach is some(chosen) {
-      shift_within(edit terrain, chosen, offset, model.path(), memory.bytes / 4)
-    } else {
-      shift_all(edit terrain, offset)
-      terrain.summary.points
-    }
-  } catch OutOfRange(refusal) {
-    terrain.abandon()
-    fail refusal
-  }
-
-  // Chosen points can't land on each other, so each point that's lost is one that stayed.
-  updated = before - terrain.summary.points
-  terrain.commit()
-  print_line(if updated == 0 { "{moved} moved" } else { "{moved} moved, {updated} updated" })
+  print_line(carry_out(request, model.path(), memory.bytes))
 }
 
 fn print_points(model: cli.File, within: cli.File?, memory: Memory) {
@@ -285,17 +165,17 @@ fn run(options: Options) {
   match options.command {
     :create(model) => mesh.create(model.path())
     :add(model, input, resurvey) => match resurvey.replacing {
-      none => add(model, input, memory)
-      some(within) => add_replacing(model, input, within, memory)
+      none => change_model(model, :add(input?.path()), memory)
+      some(within) => change_model(model, :replace(input?.path(), within.path()), memory)
     }
     :remove(model, list, area) => match (list, area.within) {
-      (_, none) => remove_listed(model, list, memory)
-      (none, some(within)) => remove_within(model, within, memory)
+      (_, none) => change_model(model, :remove_listed(list?.path()), memory)
+      (none, some(within)) => change_model(model, :remove_within(within.path()), memory)
       (some(_), some(_)) => fail Refusal.list_and_outline
     }
     :shift(model, dx, dy, dz, area) => {
       offset = Offset { x: dx.millimetres, y: dy.millimetres, height: dz.millimetres }
-      shift_points(model, offset, area.within, memory)
+      change_model(model, :shift(offset, area.within?.path()), memory)
     }
     :height(model, x, y) => {
       var terrain = open_to_read(model, memory)

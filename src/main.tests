@@ -3,6 +3,7 @@ import server/scenarios {
   CommandResult, check_all_or_nothing, check_concurrent, read_file_bytes, run_command, write_file,
 }
 import ./fixtures { scattered }
+import ./geometry { Point }
 import ./plain { GridPoint, on_grid }
 
 const pyramid = "0 0 10\n10 0 10\n10 10 10\n0 10 10\n5 5 20\n"
