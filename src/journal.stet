@@ -15,17 +15,20 @@ import ./page { Damaged, Page, PageNumber, page_size, sealed_number }
 pub const journal_name = "terrain.journal"
 
 const buffer_size = 64 * page_size
-const tally_count = 2
+const tally_pages = 2
 
 // Each journal seals its copies with a new `salt`. So if a power cut leaves the blocks of an
 // earlier journal at the end of this one, they aren't taken for its own.
 data Head {
   salt: u32,
   header: List<u8>,
-  tallies: Size = 0,  // earlier versions of the program wrote none
+  tally_pages: Size = 0,  // earlier versions of the program wrote none
 }
 
-Head is Bytes { is_saved = true }
+Head is Bytes {
+  is_saved = true
+  tally_pages as "tallies"
+}
 
 pub type Journal {
   file: io.File,
@@ -37,10 +40,10 @@ pub type Journal {
 
 // The journal appears with its head or not at all. `header` is kept for `undo` to return.
 pub fn Journal.begin(folder: io.Folder, header: [u8]) -> Journal {
-  head = Head { salt: u32(Random.below(1 << 32)), header: copy header, tallies: tally_count }
+  head = Head { salt: u32(Random.below(1 << 32)), header: copy header, tally_pages }
   var stored = List<u8>()
   Page.starting_with(0, bytes.encode(head)).seal_into(edit stored)
-  for _ in 0..tally_count { Page.blank(0).seal_into(edit stored, head.salt) }
+  for _ in 0..tally_pages { Page.blank(0).seal_into(edit stored, head.salt) }
   folder.save_new(journal_name, stored)
   Journal { file: folder.open_to_write(journal_name, create: false), salt: head.salt }
 }
@@ -59,7 +62,7 @@ pub fn Journal.save<E>(
   if unsaved.is_empty() { return }
 
   var original = Page.blank(0), buffer = List<u8>()
-  var end = (1 + tally_count + @count) * page_size
+  var end = (1 + tally_pages + @count) * page_size
   for index, number in unsaved {
     original.number = number
     read_page(edit original)
@@ -82,7 +85,7 @@ fn Journal.save_tally(edit self) {
   Page.blank(@count).seal_into(edit stored, @salt)
   @file.write_at((1 + @next_tally) * page_size, stored)
   @file.sync()
-  @next_tally = (@next_tally + 1) % tally_count
+  @next_tally = (@next_tally + 1) % tally_pages
 }
 
 pub data Undone {
@@ -90,27 +93,23 @@ pub data Undone {
   may_be_partial: Bool,  // nothing says for certain how many copies there were
 }
 
-// Passes the first `count` copies to `restore`. If the count isn't known, it goes on up to a copy
-// that's cut short or torn. That has to be beyond the tallies, so that its page can't have been
-// overwritten yet.
-pub fn undo(folder: io.Folder, count: Size?, restore: fn(Page) fails io.Error) -> Undone {
+// Passes the copies that the mesh file depends on to `restore`. `journaled` is how many there are,
+// by that file's header. If the header is lost, it passes all the readable ones, and the tallies
+// say whether that's enough.
+pub fn undo(folder: io.Folder, journaled: Size?, restore: fn(Page) fails io.Error) -> Undone {
   file = folder.open(journal_name)
   head = read_head(file) else fail Damaged { problem: "the journal's first page is unreadable" }
-
-  var done: Size = 0
-  while done != count
-      and file.read_exact((1 + head.tallies + done) * page_size, page_size) is some(stored) {
-    number = sealed_number(stored, head.salt) else break
-    restore(Page { number, bytes: stored })
-    done += 1
+  done = restore_copies(file, head, journaled, restore)
+  needed = match journaled {
+    some(copies) => Needed { copies, may_be_more: false }
+    none => needed_by_tallies(file, head)
   }
 
-  tallies: List<Size> = if count is none { read_tallies(file, head) } else { [] }
-  if (count else tallies.max()) is some(needed) and done < needed {
-    fail Damaged { problem: "only {done} of the journal's {needed} pages are readable" }
+  if done < needed.copies {
+    fail Damaged { problem: "only {done} of the journal's {needed.copies} pages are readable" }
   }
 
-  Undone { header: head.header, may_be_partial: count is none and tallies.size < tally_count }
+  Undone { header: head.header, may_be_partial: needed.may_be_more }
 }
 
 fn read_head(file: io.File) -> Head? {
@@ -120,14 +119,38 @@ fn read_head(file: io.File) -> Head? {
   bytes.try_decode_at<Head>(stored, edit at)
 }
 
-// Returns the ones that aren't torn or damaged.
-fn read_tallies(file: io.File, head: Head) -> List<Size> {
-  var tallies = List<Size>()
-  for number in 1..=head.tallies {
-    stored = file.read_exact(number * page_size, page_size)
-      else fail Damaged { problem: "the journal is cut short" }
-    if sealed_number(stored, head.salt) is some(tally) { tallies.push(tally) }
+// Stops at the limit, or at a copy that's cut short or torn. Returns how many it restored.
+fn restore_copies(
+  file: io.File,
+  head: Head,
+  limit: Size?,
+  restore: fn(Page) fails io.Error,
+) -> Size {
+  var done: Size = 0
+  while done != limit
+      and file.read_exact((1 + head.tally_pages + done) * page_size, page_size) is some(stored) {
+    number = sealed_number(stored, head.salt) else break
+    restore(Page { number, bytes: stored })
+    done += 1
   }
 
-  tallies
+  done
+}
+
+// How many copies an undo has to restore, because their pages may have been overwritten.
+data Needed { copies: Size, may_be_more: Bool }
+
+// The higher tally is the later. It takes both to be sure, since one that's torn or damaged may
+// have been the higher. An earlier version's journal has neither.
+fn needed_by_tallies(file: io.File, head: Head) -> Needed {
+  var copies: Size = 0, readable = 0
+  for number in 1..=head.tally_pages {
+    stored = file.read_exact(number * page_size, page_size)
+      else fail Damaged { problem: "the journal is cut short" }
+    tally = sealed_number(stored, head.salt) else continue
+    copies = max(copies, tally)
+    readable += 1
+  }
+
+  Needed { copies, may_be_more: readable < tally_pages }
 }

@@ -37,7 +37,7 @@ test "copies beyond the count are left alone" {
 
 test "a bad copy ends the journal, and is damage if it was durable" {
   folder = journal_of([[1, 2, 3]])
-  Fs.files[path][(2 + tally_count) * page_size] ^= 1
+  Fs.files[path][(2 + tally_pages) * page_size] ^= 1
   expect restored(folder, none) fails Damaged { .. }
   expect restored(folder, 1) == [(1, 0)]
   expect restored(folder, 2) fails Damaged { .. }
@@ -46,9 +46,9 @@ test "a bad copy ends the journal, and is damage if it was durable" {
 test "if the latest tally is torn, the one before it counts" {
   folder = journal_of([[1], [2], [3]])
   Fs.files[path][page_size] ^= 1
-  Fs.files[path].truncate((3 + tally_count) * page_size)
+  Fs.files[path].truncate((3 + tally_pages) * page_size)
   expect restored(folder, none) == [(1, 0), (2, 1)]
-  Fs.files[path].truncate((2 + tally_count) * page_size)
+  Fs.files[path].truncate((2 + tally_pages) * page_size)
   expect restored(folder, none) fails Damaged { .. }
 }
 
