@@ -43,12 +43,17 @@ pub fn create(path: Path) { page_file.create(path, bytes.encode(Summary {})) }
 pub fn Mesh.open(path: Path, access: Access, cache_pages: Capacity) -> Mesh {
   claim before PageCache.new(_, capacity) { capacity == cache_pages }
 
-  file = PageFile.open(path, access, (take recovered) => {
-    var doubtful = Mesh.in_file(recovered, cache_pages)
-    _ = audit(edit doubtful)
-  })
-
-  Mesh.in_file(file, cache_pages)
+  var opened = page_file.open(path, access)
+  loop {
+    match take opened {
+      :ready(file) => return Mesh.in_file(file, cache_pages)
+      :in_doubt(file) => {
+        var doubtful = Mesh.in_file(file, cache_pages)
+        _ = audit(edit doubtful)
+        opened = (take doubtful.pages).into_file().confirm_undo(path, access)
+      }
+    }
+  }
 }
 
 fn Mesh.in_file(take file: PageFile, cache_pages: Capacity) -> Mesh {
@@ -61,7 +66,7 @@ fn Mesh.in_file(take file: PageFile, cache_pages: Capacity) -> Mesh {
 
 pub fn Mesh.commit(take self) { (take @pages).commit(bytes.encode(@summary)) }
 
-pub fn Mesh.abandon(take self) { (take @pages).abandon() }
+pub fn Mesh.abandon(take self) { (take @pages).into_file().abandon() }
 
 // The number of pages, including the header. Triangles are in the rest.
 pub fn Mesh.page_count(self) -> Int { @pages.page_count }

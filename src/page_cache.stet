@@ -67,7 +67,8 @@ pub fn PageCache.commit(take self, root: [u8]) {
   (take @file).commit(@page_count, root)
 }
 
-pub fn PageCache.abandon(take self) { (take @file).abandon() }
+// Drops the pages that are in memory, even those that have changed.
+pub fn PageCache.into_file(take self) -> PageFile { take @file }
 
 inline fn PageCache.find(edit self, number: PageNumber) -> Size {
   var index = @hints[number % hint_count]

@@ -7,7 +7,7 @@ type Step = append | append_more | set(u8, u8) | get(u8) | commit | abandon
 type SmallCapacity = Int where 1 <= it <= 4
 
 fn open(capacity: Capacity) -> PageCache {
-  PageCache.new(PageFile.open("model", :read_write, _ => {}), capacity)
+  PageCache.new(page_file.open_model(:read_write), capacity)
 }
 
 // Takes steps from the front of the queue until one of them ends the change.

@@ -35,7 +35,7 @@ pub type FolderProblem = no_model | has_model
 type Turn { lock: io.Lock, folder: io.Folder }
 
 pub type PageFile {
-  turn: Turn?,  // none while it's being checked for `recover`, whose caller has the turn
+  turn: Turn,
   file: io.File,
   header: Header,     // its page count and root are from before the change
   journal: Journal?,  // none if it's only open to read
@@ -52,30 +52,30 @@ pub fn require_model(path: Path) {
   if not io.exists("{path}/{mesh_name}") { fail FolderProblem.no_model }
 }
 
+pub type Opened =
+  | ready(PageFile)
+  // A change has been undone, but nothing says whether that was all of it. The caller has the model
+  // alone, and may only read its pages to see if they fit together. If they do, it calls
+  // `confirm_undo`. Otherwise it drops the file, which keeps the journal.
+  | in_doubt(PageFile)
+
 // Waits for its turn. Readers share the model, and a writer has it alone.
-//
-// If it undoes a change, and can't tell whether that was all of it, it passes the pages to `check`.
-// That should fail unless they fit together.
-pub fn PageFile.open(
-  path: Path,
-  access: Access,
-  check: fn(take PageFile) fails Damaged | io.Error,
-) -> PageFile {
+pub fn open(path: Path, access: Access) -> Opened {
   require_model(path)
   match access {
-    :read_only => open_to_read(path, check)
-    :read_write => open_to_write(path, check)
+    :read_only => open_to_read(path)
+    :read_write => open_to_write(path)
   }
 }
 
-fn open_to_read(path: Path, check: fn(take PageFile) fails Damaged | io.Error) -> PageFile {
+fn open_to_read(path: Path) -> Opened {
   loop {
     folder = io.Folder.open_to_read(path)
     lock = folder.lock(shared: true)
     if not folder.exists(journal_name) {
       file = folder.open(mesh_name)
       header = settled_header(file)
-      return PageFile { turn: Turn { lock, folder }, file, header, journal: none }
+      return :ready(PageFile { turn: Turn { lock, folder }, file, header, journal: none })
     }
 
     _ = take lock
@@ -83,25 +83,50 @@ fn open_to_read(path: Path, check: fn(take PageFile) fails Damaged | io.Error) -
 
     // Another reader may recover the model first, and then read for any length of time. So this
     // soon gives up, and looks for the journal again.
-    _lock = editable.lock(wait: 20ms) catch io.Error { reason: :busy, .. } { continue }
-    recover(editable, check)
+    alone = editable.lock(wait: 20ms) catch io.Error { reason: :busy, .. } { continue }
+    turn = Turn { lock: alone, folder: editable }
+    if recover(turn.folder) is :in_doubt(file, header) {
+      return :in_doubt(PageFile { turn, file, header, journal: none })
+    }
   }
 }
 
-fn open_to_write(path: Path, check: fn(take PageFile) fails Damaged | io.Error) -> PageFile {
+fn open_to_write(path: Path) -> Opened {
   folder = io.Folder.open_to_edit(path)
-  lock = folder.lock()
-  recover(folder, check)
-  _ = file_changes.remove_temps(path)
-  file = folder.open_to_write(mesh_name, create: false)
-  header = settled_header(file)
-  journal = Journal.begin(folder, bytes.encode(header))
-  PageFile { turn: Turn { lock, folder }, file, header, journal }
+  turn = Turn { lock: folder.lock(), folder }
+  match recover(turn.folder) {
+    :settled => :ready(begin_change(turn, path))
+    :in_doubt(file, header) => :in_doubt(PageFile { turn, file, header, journal: none })
+  }
 }
 
+// Finishes an undo that was in doubt, and carries on with the `open` that had these arguments.
+pub fn PageFile.confirm_undo(take self, path: Path, access: Access) -> Opened {
+  settle(@turn.folder, @file, @header)
+  match access {
+    :read_only => {
+      _ = take self  // A reader mustn't keep the model to itself.
+      open_to_read(path)
+    }
+    :read_write => :ready(begin_change(take @turn, path))
+  }
+}
+
+fn begin_change(take turn: Turn, path: Path) -> PageFile {
+  _ = file_changes.remove_temps(path)
+  file = turn.folder.open_to_write(mesh_name, create: false)
+  header = settled_header(file)
+  journal = Journal.begin(turn.folder, bytes.encode(header))
+  PageFile { turn, file, header, journal }
+}
+
+type Recovery =
+  | settled                    // there's no journal now
+  | in_doubt(io.File, Header)  // the mesh file, and the old header that it's still to be given
+
 // Deals with a change that was cut short. If this is cut short too, running it again finishes it.
-fn recover(folder: io.Folder, check: fn(take PageFile) fails Damaged | io.Error) {
-  if not folder.exists(journal_name) { return }
+fn recover(folder: io.Folder) -> Recovery {
+  if not folder.exists(journal_name) { return :settled }
 
   file = folder.open_to_write(mesh_name, create: false)
   found = read_header(file)  // This is none if a power cut tore it.
@@ -110,7 +135,7 @@ fn recover(folder: io.Folder, check: fn(take PageFile) fails Damaged | io.Error)
     save_header(file, header)
     if header.journaled is none {
       folder.remove(journal_name)
-      return
+      return :settled
     }
   }
 
@@ -123,11 +148,10 @@ fn recover(folder: io.Folder, check: fn(take PageFile) fails Damaged | io.Error)
   old_header = bytes.try_decode<Header>(undone.header)
     else fail Damaged { problem: "the journal's header is unreadable" }
   file.resize(old_header.page_count * page_size)
-  if undone.may_be_partial {
-    check(PageFile { turn: none, file: folder.open(mesh_name), header: old_header, journal: none })
-  }
+  if undone.may_be_partial { return :in_doubt(file, old_header) }
 
   settle(folder, file, old_header)
+  :settled
 }
 
 // Makes what's in the file the model's state.
@@ -231,14 +255,16 @@ fn write_runs(file: io.File, pages: [read Page]) {
 pub fn PageFile.commit(take self, page_count: PageCount, root: [u8]) {
   require @journal is not none
 
-  turn = @turn else panic("a change has its turn")
-  settle(turn.folder, @file, Header { page_count, root: copy root })
+  settle(@turn.folder, @file, Header { page_count, root: copy root })
 }
 
 // Undoes the change now, and doesn't leave its journal for the next command to deal with.
 pub fn PageFile.abandon(take self) {
   require @journal is not none
 
-  turn = @turn else panic("a change has its turn")
-  recover(turn.folder, _ => fail Damaged { problem: "the header is unreadable" })
+  // The header could be read when the change began, and says how much to undo. So the undo is only
+  // in doubt if the header has been damaged since.
+  if recover(@turn.folder) is :in_doubt(_, _) {
+    fail Damaged { problem: "the header is unreadable" }
+  }
 }

@@ -7,8 +7,14 @@ const mesh_path = "model/terrain.mesh"
 const journal_path = "model/terrain.journal"
 
 // Any of these pages fit together, so there's nothing to check.
-fn open_model(access: Access) -> PageFile {
-  PageFile.open("model", access, _ => {})
+pub fn open_model(access: Access) -> PageFile {
+  var opened = open("model", access)
+  loop {
+    match take opened {
+      :ready(file) => return file
+      :in_doubt(file) => opened = file.confirm_undo("model", access)
+    }
+  }
 }
 
 fn write_pages(edit file: PageFile, numbers: [PageNumber], contents: Str) {
@@ -190,6 +196,21 @@ test "whatever the journal and the header lose, a change is never left half undo
   }
 
   expect found is "old aaa" | "new caccb"
+}
+
+test "an undo that nothing can count stays in doubt, with its journal, until it's confirmed" {
+  make_old_model()
+  before = io.read(mesh_path)
+  _ = start_change()
+  Fs.files[mesh_path][20] ^= 1
+  tally = each(1, 2)
+  Fs.files[journal_path][tally * page_size] ^= 1
+  access = each(Access.all)
+  for _ in 0..2 { expect open("model", access) is :in_doubt(_) }
+
+  _ = open_model(access)
+  expect open("model", :read_only) is :ready(_)
+  expect io.list_names("model") == ["terrain.mesh"] and io.read(mesh_path) == before
 }
 
 test "a page that's damaged, misplaced or cut off is noticed" {
