@@ -22,6 +22,9 @@ pub fn scattered(seed: Int, count: Size, width: Int) -> List<Point> {
   List.filled_by(count, _ => point(rng.below(width), rng.below(width), rng.below(9000)))
 }
 
+// Two dense lines of points, with long, thin triangles between them.
+pub fn transects() -> List<Point> { List.filled_by(2000, i => point(i / 2, i % 2 * 100_000)) }
+
 // The 108 whole locations that are 1,105 from the origin.
 pub fn circle() -> List<Point> {
   var points = List<Point>()

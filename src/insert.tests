@@ -1,7 +1,7 @@
 import system { FakeDisk }
 import ./fixtures { mesh_of, scattered, stored_triangles }
 import ./geometry { max_coordinate }
-import ./plain { GridPoint, on_grid, point }
+import ./plain { GridPoint, on_grid, on_line, point }
 
 with Fs, Disk, FileInfo, FileControl = FakeDisk.new()
 
@@ -22,7 +22,7 @@ test "a survey may begin with any number of points on one line" (
   direction: GridPoint,
   rest: List<GridPoint>,
 ) {
-  line = along.first_items(20).map(n => point(direction.x * n, (direction.y - 2) * n, n))
+  line = on_line(along.first_items(20), direction)
   expect_plain_mesh(line + on_grid(rest.first_items(5)))
 }
 

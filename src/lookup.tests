@@ -1,6 +1,6 @@
 import system { FakeDisk }
 import ./audit { audit }
-import ./fixtures { mesh_of, scattered, stored_points }
+import ./fixtures { mesh_of, scattered, stored_points, transects }
 import ./geometry { Point }
 import ./plain { key, point }
 import ./remove { remove }
@@ -12,8 +12,6 @@ fn sorted(points: [Point]) -> Sorted {
   for each_point in points { sorter.add(each_point) }
   sorter.finish()
 }
-
-fn transects() -> List<Point> { List.filled_by(2000, i => point(i / 2, i % 2 * 100_000)) }
 
 fn steps_to_remove(stored: [Point], listed: [Point]) -> Int {
   var built = mesh_of(stored, 200)

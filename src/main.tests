@@ -2,9 +2,9 @@
 import server/scenarios {
   CommandResult, check_all_or_nothing, check_concurrent, read_file_bytes, run_command, write_file,
 }
-import ./fixtures { scattered }
+import ./fixtures { scattered, transects }
 import ./geometry { Point }
-import ./plain { GridPoint, on_grid }
+import ./plain { Corners, GridPoint, Near, on_grid }
 
 const pyramid = "0 0 10\n10 0 10\n10 10 10\n0 10 10\n5 5 20\n"
 
@@ -115,8 +115,6 @@ test "steps along the boundary have rows, even where they round to just outside 
   })
 }
 
-// This reaches a little beyond a grid whose spacing is 3.
-type Near = Int where -2 <= it <= 17
 type ShortStep = Int where 1 <= it <= 5
 
 // The rows that a section prints, in millimetres.
@@ -345,8 +343,6 @@ test "a survey replaces a reach only if one of its points is within it" with sce
 
 fn lines_of(points: [Point]) -> Text { points.map(point => "{point_text(point)}\n").join("") }
 
-type Corners = List<GridPoint> where it.size >= 3
-
 test "a replacement has the counts of a plain add, and leaves what a new model would have" (
   first: List<GridPoint>,
   second: List<GridPoint>,
@@ -394,7 +390,7 @@ test "a replacement either changes nothing, or leaves some point within its outl
 }
 
 test "the counts are right over dense transects, where walking is given up" with scenarios {
-  stored = List.filled_by(2000, i => plain.point(i / 2, i % 2 * 100_000))
+  stored = transects()
   between = List.filled_by(500, i => plain.point(i * 377 % 1000, 1 + i * 199))
   given = lines_of(between + stored.filter(p => p.at.x % 5 == 0) + between[..7])
   with_model(lines_of(stored), () => {

@@ -1,9 +1,8 @@
 import codec
 import system { FakeDisk }
+import ./plain { point }
 
 with Fs, Disk, FileInfo, FileControl = FakeDisk.new()
-
-fn point(x: Int, y: Int) -> Point { Point { at: Location { x, y }, height: 0 } }
 
 fn open_new(cache_pages: Capacity) -> Mesh {
   create("model")

@@ -8,8 +8,19 @@ pub fn point(x: Int, y: Int, height: Int = 0) -> Point { Point { at: Location { 
 pub type GridIndex = Int where 0 <= it <= 5
 pub data GridPoint { x: GridIndex, y: GridIndex, height: i16 }
 
+// An outline's corners.
+pub type Corners = List<GridPoint> where it.size >= 3
+
+// This reaches a little beyond a grid whose spacing is 3.
+pub type Near = Int where -2 <= it <= 17
+
 pub fn on_grid(points: [GridPoint], spacing: Int = 1) -> List<Point> {
   points.map(each_point => point(each_point.x * spacing, each_point.y * spacing, each_point.height))
+}
+
+// Points on one line through the origin, which may slope either way.
+pub fn on_line(along: [i8], direction: GridPoint) -> List<Point> {
+  along.map(n => point(direction.x * n, (direction.y - 2) * n, n))
 }
 
 pub fn key(p: Point) -> (Int, Int) { (p.at.x, p.at.y) }

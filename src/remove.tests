@@ -5,7 +5,7 @@ import ./fixtures { circle, mesh_of, scattered, stored_points, stored_triangles 
 import ./geometry { Point }
 import ./insert { insert }
 import ./page { Damaged }
-import ./plain { GridPoint, on_grid, point }
+import ./plain { GridPoint, on_grid, on_line, point }
 
 with Fs, Disk, FileInfo, FileControl = FakeDisk.new()
 
@@ -58,7 +58,7 @@ test "a line can be left behind, and can shrink from anywhere" (
   along: List<i8>,
   direction: GridPoint,
 ) {
-  line = along.first_items(20).map(n => point(direction.x * n, (direction.y - 2) * n, n))
+  line = on_line(along.first_items(20), direction)
   expect_removal_in_order(on_grid(beside.first_items(3)) + line)
 }
 

@@ -1,7 +1,7 @@
 import system { FakeDisk }
 import ./fixtures { mesh_of, scattered }
 import ./outline { batch_size }
-import ./plain { GridPoint, key, on_grid, point }
+import ./plain { GridPoint, key, on_grid, on_line }
 
 with Fs, Disk, FileInfo, FileControl = FakeDisk.new()
 
@@ -16,7 +16,7 @@ test "each location is listed once, with its latest height" (survey: List<GridPo
 }
 
 test "points on one line are listed" (along: List<i8>, direction: GridPoint) {
-  expect_each_point_once(along.map(n => point(direction.x * n, (direction.y - 2) * n, n)))
+  expect_each_point_once(on_line(along, direction))
 }
 
 test "points in many pages are listed" { expect_each_point_once(scattered(1, 2000, 50)) }

@@ -2,7 +2,7 @@ import system { FakeDisk }
 import ./audit { audit }
 import ./fixtures { circle, mesh_of, scattered, stored_points, stored_triangles }
 import ./geometry { max_coordinate, max_height }
-import ./plain { GridPoint, on_grid, point }
+import ./plain { Corners, GridPoint, on_grid, point }
 import ./remove { remove }
 
 with Fs, Disk, FileInfo, FileControl = FakeDisk.new()
@@ -64,7 +64,6 @@ test "no point moves if any one of them can't" {
   expect stored_triangles(edit built) == before
 }
 
-type Corners = List<GridPoint> where it.size >= 3
 type Short = Int where -3 <= it <= 3
 
 // On so small a grid, points often land on each other's places, and on points that stay.

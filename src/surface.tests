@@ -1,12 +1,9 @@
 import system { FakeDisk }
 import ./fixtures { mesh_of, scattered }
 import ./page { Damaged }
-import ./plain { GridPoint, on_grid, point }
+import ./plain { GridPoint, Near, on_grid, point }
 
 with Fs, Disk, FileInfo, FileControl = FakeDisk.new()
-
-// This reaches a little beyond a grid whose spacing is 3.
-type Near = Int where -2 <= it <= 17
 
 test "heights match the plain model's" (survey: List<GridPoint>, targets: List<(Near, Near)>) {
   points = on_grid(survey, 3)
