@@ -7,6 +7,12 @@ import ./geometry { Point }
 import ./plain { Corners, GridPoint, Near, on_grid }
 
 const pyramid = "0 0 10\n10 0 10\n10 10 10\n0 10 10\n5 5 20\n"
+const valley = "0 0 10\n10 0 10\n20 0 10\n0 10 8\n10 10 8\n20 10 8\n0 20 10\n10 20 10\n20 20 10\n"
+
+fn lines_of(points: [Point]) -> Text { points.map(point => "{point_text(point)}\n").join("") }
+
+// Points that are scattered over a square 100 mm wide.
+fn survey_text(seed: Int, count: Size) -> Text { lines_of(scattered(seed, count, 100)) }
 
 // Runs a test's commands on a machine that has a model named m, made from this survey.
 fn with_model(points: Str, scene: fn()) {
@@ -29,6 +35,41 @@ fn sorted_output(command: Str) -> List<Text> {
 
 fn refusal(exit_code: Int, message: Str) -> CommandResult {
   CommandResult { exit_code, stderr: "terrain: {message}\n" }
+}
+
+// The name is "mesh" or "journal".
+fn model_file(name: Str) -> List<u8> {
+  read_file_bytes("m/terrain.{name}") else panic("the model has that file")
+}
+
+fn has_journal() -> Bool { read_file_bytes("m/terrain.journal") is not none }
+
+// Kills a command just before one of its writes, which count from 1. Returns the numbers of the
+// mesh file's pages that it had overwritten, so that the caller can check how far it got.
+fn kill_before_write(write: Int, command: Str, input: Str = "") -> List<Int> {
+  before = model_file("mesh")
+  simulate(replay: "crash(Disk.write_at, {write})", () => {
+    _ = run_command(command, input: input)
+  })
+
+  expect has_journal()
+  after = model_file("mesh")
+  var overwritten = List<Int>()
+  for at in 0..before.size by page_size {
+    if before[at..at + page_size] != after[at..at + page_size] { overwritten.push(at / page_size) }
+  }
+
+  overwritten
+}
+
+// This is for `pyramid`. Four writes begin the journal, copy the one page of triangles, tally it
+// and mark the header. The fifth would overwrite that page.
+fn kill_an_add() { expect kill_before_write(5, "add m", "4 4 4\n") == [0] }
+
+// This is for `survey_text(1, 400)`, which has 18 pages of triangles. By the fortieth write, the
+// header is marked and half of them are shifted.
+fn kill_a_shift() {
+  expect kill_before_write(40, "--memory 8K shift m 0 0 100") == [0, 1, 2, 3, 4, 5, 6, 7, 8, 9]
 }
 
 test "a survey with a comment, commas and a repeat gives heights and a section" with scenarios {
@@ -208,8 +249,6 @@ test "however its lines end, a survey is refused or every point in it is added" 
   })
 }
 
-const valley = "0 0 10\n10 0 10\n20 0 10\n0 10 8\n10 10 8\n20 10 8\n0 20 10\n10 20 10\n20 20 10\n"
-
 test "wrong shots are taken out, and the surface ends at what's left" with scenarios {
   with_model(valley + "5 5 99\n200 10 8\n", () => {
     expect output("remove m", "# wrong shots\n200 10\n5,5,0\n7 7\n200 10\n")
@@ -304,7 +343,7 @@ test "a reach is surveyed afresh" with scenarios {
 
 test "a survey that's empty or bad replaces nothing" with scenarios {
   with_model(pyramid, () => {
-    before = read_file_bytes("m/terrain.mesh")
+    before = model_file("mesh")
     write_file("reach", pyramid)
     for input in ["", "# x y height\n\n"] {
       expect run_command("add m --replace reach", input: input)
@@ -314,7 +353,7 @@ test "a survey that's empty or bad replaces nothing" with scenarios {
     expect run_command("add m --replace reach", input: "1 1 1\n2 2\n")
       == refusal(2, "line 2: expected three numbers: x, y and height")
     expect run_command("add m x --replace reach") == refusal(3, `"x": no such file or folder`)
-    expect read_file_bytes("m/terrain.mesh") == before
+    expect model_file("mesh") == before
   })
 }
 
@@ -322,14 +361,14 @@ const survey_misses = "the survey has no points within the outline, so nothing w
 
 test "a survey replaces a reach only if one of its points is within it" with scenarios {
   with_model("20 0 10.5\n30 0 20.5\n20 10 11.5\n30 10 21.5\n", () => {
-    before = read_file_bytes("m/terrain.mesh")
+    before = model_file("mesh")
     write_file("notched", "15 -5\n25 -5\n22 5\n25 15\n15 15\n")
     write_file("bare", "0 0\n1 0\n0 1\n")
     for reach in ["notched", "bare"] {
       for input in ["6000 6000 1\n", "24 5 7\n30 0 1\n"] {
         expect run_command("add m --replace {reach}", input: input) == refusal(2, survey_misses)
-        expect read_file_bytes("m/terrain.mesh") == before
-        expect read_file_bytes("m/terrain.journal") is none
+        expect model_file("mesh") == before
+        expect not has_journal()
       }
     }
 
@@ -340,8 +379,6 @@ test "a survey replaces a reach only if one of its points is within it" with sce
       == ["5.000 15.000 5.000 9.000", "14.000 24.000 5.000 7.000", "20.000 30.000 5.000 21.000"]
   })
 }
-
-fn lines_of(points: [Point]) -> Text { points.map(point => "{point_text(point)}\n").join("") }
 
 test "a replacement has the counts of a plain add, and leaves what a new model would have" (
   first: List<GridPoint>,
@@ -379,12 +416,12 @@ test "a replacement either changes nothing, or leaves some point within its outl
   corners: Corners,
 ) with scenarios {
   with_model(lines_of(on_grid(stored)), () => {
-    before = read_file_bytes("m/terrain.mesh")
+    before = model_file("mesh")
     write_file("reach", lines_of(on_grid(corners)))
     if run_command("add m --replace reach", input: lines_of(on_grid(coming))).exit_code == 0 {
       expect output("points m --within reach") != ""
     } else {
-      expect read_file_bytes("m/terrain.mesh") == before
+      expect model_file("mesh") == before
     }
   })
 }
@@ -405,10 +442,6 @@ test "the counts are right over dense transects, where walking is given up" with
   })
 }
 
-fn file_size() -> Int {
-  (read_file_bytes("m/terrain.mesh") else panic("the model was made")).size
-}
-
 // Each survey is somewhere new, and also measures a few points of every earlier one again.
 test "replacing all of a model twenty times doesn't double its file" with scenarios {
   with_model("", () => {
@@ -419,8 +452,8 @@ test "replacing all of a model twenty times doesn't double its file" with scenar
         .map(p => plain.point(p.at.x + 2000 * round, p.at.y))
       _ = output("add m --replace all", lines_of(revisited + fresh))
       revisited.extend(fresh[..15])
-      if round == 0 { first_size = file_size() }
-      expect file_size() <= 2 * first_size
+      if round == 0 { first_size = model_file("mesh").size }
+      expect model_file("mesh").size <= 2 * first_size
     }
 
     expect output("check m").starts_with("sound")
@@ -519,15 +552,15 @@ test "every height that a command loses is counted as removed or updated" (
 
 test "only the chosen points have to stay in range" with scenarios {
   with_model(pyramid + "1e9 0 1e6\n", () => {
-    before = read_file_bytes("m/terrain.mesh")
+    before = model_file("mesh")
     write_file("reach", pyramid)
     write_file("nowhere", "1 2\n2 2\n1 3\n")
     expect run_command("shift m 1 0 999980.001 --within reach")
       == out_of_range("5.000 5.000 20.000")
-    expect read_file_bytes("m/terrain.journal") is none
+    expect not has_journal()
     expect output("shift m 9e9 9e9 9e9 --within nowhere") == "0 moved\n"
     expect output("shift m 0 0 0 --within reach") == "5 moved\n"
-    expect read_file_bytes("m/terrain.mesh") == before
+    expect model_file("mesh") == before
     expect output("shift m 1 0 999980 --within reach") == "5 moved\n"
     expect output("height m 6 5") == "1000000.000\n"
   })
@@ -550,14 +583,14 @@ test "nothing, one point or a line can be shifted, whatever is on standard input
 test "a model can be shifted from one limit to the other, and no further" with scenarios {
   with_model("-1e9 1e9 -1e6\n" + each("", "-1e9 999999999 -1e6\n"), () => {
     expect output("shift m 2e9 0 2e6").ends_with(" moved\n")
-    before = read_file_bytes("m/terrain.mesh")
+    before = model_file("mesh")
     for amounts in [
       "0.001 0 0", "0 0.001 0", "0 0 0.001", "0 0 -2000000.001", "9e15 0 0", "1e30 0 0",
     ] {
       result = run_command("shift m {amounts}")
       expect result.exit_code == 2 and result.stdout == "" and result.stderr.contains("range")
-      expect read_file_bytes("m/terrain.journal") is none
-      expect read_file_bytes("m/terrain.mesh") == before
+      expect not has_journal()
+      expect model_file("mesh") == before
     }
 
     expect output("height m 1e9 1e9") == "1000000.000\n"
@@ -566,7 +599,7 @@ test "a model can be shifted from one limit to the other, and no further" with s
 
 test "a shift with a missing or bad amount changes nothing" with scenarios {
   with_model(pyramid, () => {
-    before = read_file_bytes("m/terrain.mesh")
+    before = model_file("mesh")
     for amounts in [
       "", "1 1", "x 1 1", "1 nan 1", "1 1 0.0001", "-1.0005 1 1", "1,5 1 1", "1 1 1 1",
     ] {
@@ -575,7 +608,7 @@ test "a shift with a missing or bad amount changes nothing" with scenarios {
     }
 
     expect run_command("shift m 0 0 999980.001") == out_of_range("5.000 5.000 20.000")
-    expect read_file_bytes("m/terrain.mesh") == before
+    expect model_file("mesh") == before
     expect run_command("shift other 1 1 1")
       == refusal(2, "that folder has no model, so create one first")
   })
@@ -630,7 +663,7 @@ test "a bad outline is refused by name, and nothing changes" with scenarios {
   command =
     each("points m --within", "remove m --within", "add m --replace", "shift m 1 1 1 --within")
   with_model(pyramid, () => {
-    before = read_file_bytes("m/terrain.mesh")
+    before = model_file("mesh")
     write_file("bad", "0 0\n20 0\n0 20\n1 1 x\n")
     write_file("long", "0 0\n" + "#".repeat(64 << 10) + "\n")
     write_file("short", "0 0\n20 20\n")
@@ -643,7 +676,7 @@ test "a bad outline is refused by name, and nothing changes" with scenarios {
       expect run_command("{command} {file}", input: "5 10 1\n") == refusal(exit_code, message)
     }
 
-    expect read_file_bytes("m/terrain.mesh") == before
+    expect model_file("mesh") == before
   })
 }
 
@@ -659,7 +692,7 @@ test "mistakes in a command are reported" with scenarios {
 
 test "a damaged page is reported, and isn't built on" with scenarios {
   with_model(pyramid, () => {
-    var stored = read_file_bytes("m/terrain.mesh") else panic("the model was made")
+    var stored = model_file("mesh")
     stored[page_size + 12] ^= 1
     write_file("m/terrain.mesh", stored)
     for command in [
@@ -670,34 +703,19 @@ test "a damaged page is reported, and isn't built on" with scenarios {
         == refusal(4, "the model is damaged: page 1 is unreadable")
     }
 
-    expect read_file_bytes("m/terrain.mesh") == stored
+    expect model_file("mesh") == stored
   })
 }
 
 test "a journal that can't be read is reported, and is kept" with scenarios {
   with_model(pyramid, () => {
-    simulate(replay: "crash(Disk.write_at, 5)", () => {
-      _ = run_command("add m", input: "4 4 4\n")
-    })
-
-    var journal = read_file_bytes("m/terrain.journal") else panic("the add was cut short")
+    kill_an_add()
+    var journal = model_file("journal")
     journal[3] ^= 1
     write_file("m/terrain.journal", journal)
     expect run_command("height m 4 4")
       == refusal(4, "the model is damaged: the journal's first page is unreadable")
-    expect read_file_bytes("m/terrain.journal") == journal
-  })
-}
-
-fn survey_text(seed: Int, count: Size) -> Text { lines_of(scattered(seed, count, 100)) }
-
-fn model_file(name: Str) -> List<u8> {
-  read_file_bytes("m/terrain.{name}") else panic("the model has that file")
-}
-
-fn kill_a_shift() {
-  simulate(replay: "crash(Disk.write_at, 40)", () => {
-    _ = run_command("--memory 8K shift m 0 0 100")
+    expect model_file("journal") == journal
   })
 }
 
@@ -743,7 +761,7 @@ test "with no header and no tallies, a change is only taken as undone if the mes
       expect_lasting_damage()
     } else {
       _ = output("height m 0.05 0.05")
-      expect model_file("mesh") == before and read_file_bytes("m/terrain.journal") is none
+      expect model_file("mesh") == before and not has_journal()
     }
   })
 }
@@ -859,11 +877,7 @@ test "two commands at once can both find a change that was cut short" with scena
   with_model(pyramid, () => {
     write_file("east", "12 5 1\n")
     write_file("west", "-2 5 1\n")
-    simulate(replay: "crash(Disk.write_at, 5)", () => {
-      _ = run_command("add m", input: "4 4 4\n")
-    })
-
-    expect read_file_bytes("m/terrain.journal") is not none
+    kill_an_add()
     check_concurrent("points m", second.arguments, reads: ["triangles m", "check m"])
   })
 }
