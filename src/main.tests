@@ -1,4 +1,5 @@
-// These tests run the real main on a simulated machine.
+// These tests run the real main on a simulated machine. So do those in commands/, which has a file
+// for each subject. The helpers that they share are here.
 import server/scenarios {
   CommandResult, check_all_or_nothing, check_concurrent, read_file_bytes, run_command, write_file,
 }
@@ -6,16 +7,18 @@ import ./fixtures { scattered, transects }
 import ./geometry { Point }
 import ./plain { Corners, GridPoint, Near, on_grid }
 
-const pyramid = "0 0 10\n10 0 10\n10 10 10\n0 10 10\n5 5 20\n"
-const valley = "0 0 10\n10 0 10\n20 0 10\n0 10 8\n10 10 8\n20 10 8\n0 20 10\n10 20 10\n20 20 10\n"
+pub const pyramid = "0 0 10\n10 0 10\n10 10 10\n0 10 10\n5 5 20\n"
 
-fn lines_of(points: [Point]) -> Text { points.map(point => "{point_text(point)}\n").join("") }
+pub const valley =
+  "0 0 10\n10 0 10\n20 0 10\n0 10 8\n10 10 8\n20 10 8\n0 20 10\n10 20 10\n20 20 10\n"
+
+pub fn lines_of(points: [Point]) -> Text { points.map(point => "{point_text(point)}\n").join("") }
 
 // Points that are scattered over a square 100 mm wide.
 fn survey_text(seed: Int, count: Size) -> Text { lines_of(scattered(seed, count, 100)) }
 
 // Runs a test's commands on a machine that has a model named m, made from this survey.
-fn with_model(points: Str, scene: fn()) {
+pub fn with_model(points: Str, scene: fn()) {
   scenarios.run(main, autostart: false, () => {
     expect run_command("create m") == CommandResult {}
     expect run_command("add m", input: points).exit_code == 0
@@ -23,22 +26,22 @@ fn with_model(points: Str, scene: fn()) {
   })
 }
 
-fn output(command: Str, input: Str = "") -> Text {
+pub fn output(command: Str, input: Str = "") -> Text {
   result = run_command(command, input: input)
   expect result.exit_code == 0 and result.stderr == ""
   result.stdout
 }
 
-fn sorted_output(command: Str) -> List<Text> {
+pub fn sorted_output(command: Str) -> List<Text> {
   output(command).lines().map(line => "{line}").sorted()
 }
 
-fn refusal(exit_code: Int, message: Str) -> CommandResult {
+pub fn refusal(exit_code: Int, message: Str) -> CommandResult {
   CommandResult { exit_code, stderr: "terrain: {message}\n" }
 }
 
 // The name is "mesh" or "journal".
-fn model_file(name: Str) -> List<u8> {
+pub fn model_file(name: Str) -> List<u8> {
   read_file_bytes("m/terrain.{name}") else panic("the model has that file")
 }
 
@@ -93,233 +96,6 @@ test "an empty model can be read" with scenarios {
     expect output("info m") == "points 0\ntriangles 0\npages 1\n"
     expect output("points m") == "" and output("triangles m") == ""
     expect output("check m") == "sound: 0 of 0 links stay in their page\n"
-  })
-}
-
-test "points are kept from one run to the next" with scenarios {
-  with_model("0 0 1\n", () => {
-    write_file("more", "# the far bank\r\n4,0,2\r\n\r\n0,3,3.5")
-    expect output("add m more") == "2 added, 0 updated\n"
-    expect output("info m") == "points 3\ntriangles 1\npages 2\n"
-    expect output("triangles m") == "0.000 0.000 1.000  4.000 0.000 2.000  0.000 3.000 3.500\n"
-    expect output("check m") == "sound: 12 of 12 links stay in their page\n"
-  })
-}
-
-test "a repeated location takes the last height, and adds no point" with scenarios {
-  with_model("0 0 1\n4 0 2\n0 3 3\n", () => {
-    expect output("add m -", "4 0 7\n9 9 1\n4.000 0 8\n9 9 2\n") == "1 added, 3 updated\n"
-    expect sorted_output("points m")
-      == ["0.000 0.000 1.000", "0.000 3.000 3.000", "4.000 0.000 8.000", "9.000 9.000 2.000"]
-  })
-}
-
-test "heights are reported inside the surveyed area" with scenarios {
-  with_model(pyramid + "-4 5 -2\n", () => {
-    expect output("height m 5 5") == "20.000\n"
-    expect output("height m 5 1.001") == "12.002\n"
-    expect output("height m -4 5") == "-2.000\n"
-    expect run_command("height m 10.001 5") == refusal(1, "that's outside the surveyed area")
-    expect run_command("height m 1e10 5").exit_code == 2
-    expect run_command("height m 5 0.0001").exit_code == 2
-  })
-}
-
-test "a section has a row at each break, or at each step" with scenarios {
-  with_model(pyramid, () => {
-    expect output("section m -2 2 9 2").lines() == [
-      "2.000 0.000 2.000 10.000",
-      "4.000 2.000 2.000 14.000",
-      "10.000 8.000 2.000 14.000",
-      "11.000 9.000 2.000 12.000",
-    ]
-
-    expect output("section m 5 0 5 20 --step 4").lines()
-      == ["0.000 5.000 0.000 10.000", "4.000 5.000 4.000 18.000", "8.000 5.000 8.000 14.000"]
-    expect output("section m 5 5 5 5 --step 1") == "0.000 5.000 5.000 20.000\n"
-    expect run_command("section m 11 0 11 9") == refusal(1, "that's outside the surveyed area")
-    expect run_command("section m 0 0 1 1 --step 0").exit_code == 2
-  })
-}
-
-// The middle of the west side is 0.4 mm inside the straight line between its ends.
-test "a step that lands on a surveyed point has that point's height" with scenarios {
-  with_model("0 0 2\n0.001 100 2\n0.001 60 10\n50 50 10\n", () => {
-    expect output("section m -9.999 60 0.001 60 --step 1") == "10.000 0.001 60.000 10.000\n"
-  })
-}
-
-test "steps along the boundary have rows, even where they round to just outside it" with scenarios {
-  with_model("0 0 0\n3 1 9\n0 1 0\n", () => {
-    expect run_command("height m 0.949 0.316").exit_code == 1
-    expect output("section m 0 0 3 1 --step 1").lines()[1] == "1.000 0.949 0.316 2.846"
-  })
-}
-
-type ShortStep = Int where 1 <= it <= 5
-
-// The rows that a section prints, in millimetres.
-fn printed_rows(command: Str) -> List<(Int, geometry.Point)> {
-  result = run_command(command)
-  expect result.exit_code == 0 or result == refusal(1, "that's outside the surveyed area")
-  result.stdout.lines().map(line => {
-    numbers = line.words().map(word => (Metres.read(word) else panic("it's a length")).units)
-    (numbers[0], plain.point(numbers[1], numbers[2], numbers[3]))
-  })
-}
-
-// The whole survey is 15 mm wide, so the ground is steep and every rounding shows.
-test "every step in the surveyed area has a row, with the height of the place that it names" (
-  grid: List<GridPoint>,
-  from: (Near, Near),
-  to: (Near, Near),
-  step: ShortStep,
-) with scenarios {
-  points = on_grid(grid, 3)
-  with_model(lines_of(points), () => {
-    command = "section m {metres(from.0)} {metres(from.1)} {metres(to.0)} {metres(to.1)}"
-    breaks = printed_rows(command).map(row => row.0)
-    rows = printed_rows("{command} --step {metres(step)}")
-    expect rows.map(row => row.0) == List
-      .filled_by(30, index => index * step)
-      .filter(at => breaks.any(first => first <= at) and breaks.any(last => at <= last))
-    for (_, point) in rows {
-      if plain.height(points, point.at) is some(height) { expect point.height == height }
-    }
-  })
-}
-
-test "a survey with a bad line adds nothing" with scenarios {
-  with_model(pyramid, () => {
-    before = output("triangles m")
-    expect run_command("add m", input: "1 1 1\n\n2 2\n")
-      == refusal(2, "line 3: expected three numbers: x, y and height")
-    expect output("triangles m") == before
-  })
-}
-
-test "a line that doesn't end is refused before it fills the memory" with scenarios {
-  with_model(pyramid, () => {
-    longest = "#".repeat((64 << 10) - 1) + "\n"
-    expect output("add m", longest + "1 1 1\n") == "1 added, 0 updated\n"
-    for line in ["#" + longest, "2 2 2\r".repeat(20_000)] {
-      expect run_command("add m", input: "3 3 3\n" + line)
-        == refusal(2, "line 2: a line has to end with a line feed, within 64 KiB")
-    }
-
-    expect output("info m").starts_with("points 6\n")
-  })
-}
-
-test "a survey whose lines end with carriage returns isn't taken for one comment" with scenarios {
-  with_model(pyramid, () => {
-    expect run_command("add m", input: "# x,y,height\r1,1,1\r2,2,2\r")
-      == refusal(2, "line 1: a line has to end with a line feed, and not a carriage return alone")
-  })
-}
-
-type Content = surveyed | comment | blank
-
-table Ending | characters: Str {
-  unix       | "\n"
-  windows    | "\r\n"
-  macintosh  | "\r"
-}
-
-test "however its lines end, a survey is refused or every point in it is added" (
-  lines: List<(Content, Ending)>,
-) with scenarios {
-  var text = ""
-  for index, (content, ending) in lines {
-    text.add(match content {
-      :surveyed => "{index} 0 1"
-      :comment => "# a note"
-      :blank => ""
-    })
-
-    text.add(ending.characters)
-  }
-
-  with_model("", () => {
-    result = run_command("add m", input: text)
-    is_refused = result.exit_code == 2 and lines.any(line => line.1 == :macintosh)
-    expect is_refused
-      or result
-        == CommandResult { stdout: "{lines.count(line => line.0 == :surveyed)} added, 0 updated\n" }
-  })
-}
-
-test "wrong shots are taken out, and the surface ends at what's left" with scenarios {
-  with_model(valley + "5 5 99\n200 10 8\n", () => {
-    expect output("remove m", "# wrong shots\n200 10\n5,5,0\n7 7\n200 10\n")
-      == "2 removed, 2 not found\n"
-    expect output("section m -5 2 300 2").lines() == [
-      "5.000 0.000 2.000 9.600",
-      "13.000 8.000 2.000 9.600",
-      "15.000 10.000 2.000 9.600",
-      "23.000 18.000 2.000 9.600",
-      "25.000 20.000 2.000 9.600",
-    ]
-  })
-}
-
-test "a model can shrink to a line, a point and nothing, and be added to again" with scenarios {
-  with_model(pyramid, () => {
-    expect output("remove m -", "10 0\n0 10\n") == "2 removed, 0 not found\n"
-    expect output("height m 6 6") == "18.000\n" and run_command("height m 6 5").exit_code == 1
-    expect output("remove m", "0 0\n10 10\n") == "2 removed, 0 not found\n"
-    expect output("points m") == "5.000 5.000 20.000\n"
-
-    write_file("old", pyramid)
-    expect output("remove m old") == "1 removed, 4 not found\n"
-    expect output("remove m") == "0 removed, 0 not found\n"
-    expect output("check m") == "sound: 0 of 0 links stay in their page\n"
-    expect output("add m old") == "5 added, 0 updated\n"
-    expect output("info m") == "points 5\ntriangles 4\npages 2\n"
-  })
-}
-
-test "a list with a bad line removes nothing" with scenarios {
-  with_model(pyramid, () => {
-    before = output("triangles m")
-    expect run_command("remove m", input: "5 5\n\n0\n")
-      == refusal(2, "line 3: expected two or three numbers: x, y and perhaps a height")
-    expect run_command("remove m", input: "5 5\n0 0 2e6\n")
-      == refusal(2, "line 2: a height has to be within 1,000,000 m of zero")
-    expect run_command("remove m x") == refusal(3, `"x": no such file or folder`)
-    expect run_command("remove other")
-      == refusal(2, "that folder has no model, so create one first")
-    expect output("triangles m") == before
-  })
-}
-
-test "the points within an outline can be looked at" with scenarios {
-  with_model(valley, () => {
-    write_file("reach", "# a notch in the east\n0 7\n25,7\n15 10 3\n25 13\n0 13\n")
-    expect sorted_output("points m --within reach") == ["0.000 10.000 8.000", "10.000 10.000 8.000"]
-    write_file("reach", "1 1\n2 1\n1 2\n")
-    expect output("points m --within reach") == ""
-  })
-}
-
-test "the points within an outline are taken out, whatever is on standard input" with scenarios {
-  with_model(valley, () => {
-    write_file("bow", "-5 -5\n25 25\n25 -5\n-5 25\n-5 -5\n")
-    expect output("remove m --within bow", "10 0\nnonsense\n") == "7 removed\n"
-    expect sorted_output("points m") == ["10.000 0.000 10.000", "10.000 20.000 10.000"]
-    expect output("remove m --within bow") == "0 removed\n"
-  })
-}
-
-test "a list and an outline together are refused" with scenarios {
-  with_model(pyramid, () => {
-    write_file("both", pyramid)
-    for list in ["both", "-"] {
-      expect run_command("remove m {list} --within both", input: pyramid)
-        == refusal(2, "give either a list or an outline, and not both")
-    }
-
-    expect output("info m").starts_with("points 5\n")
   })
 }
 
@@ -637,46 +413,6 @@ test "a model that's shifted and shifted back reads as it did" (
     }
 
     expect commands.map(command => run_command(command)) == before
-  })
-}
-
-// A zigzag, all of which is away from the origin.
-fn corners_text(count: Int) -> Text { List.filled_by(count, i => "{i + 1} {i % 2}\n").join("") }
-
-test "an outline has 3 to 10,000 corners, and a repeated one does no harm" with scenarios {
-  with_model("1 0 5\n", () => {
-    most = corners_text(10_000)
-    for corners in [corners_text(3), most, "1 0\n{most}1 0\n1 0\n", "1 0\n".repeat(3)] {
-      write_file("reach", corners)
-      expect output("points m --within reach") == "1.000 0.000 5.000\n"
-    }
-
-    for corners in ["", "# x y\n{corners_text(2)}\n", corners_text(10_001), most + "1 0\n2 2\n"] {
-      write_file("reach", corners)
-      expect run_command("points m --within reach")
-        == refusal(2, "an outline needs 3 to 10,000 corners")
-    }
-  })
-}
-
-test "a bad outline is refused by name, and nothing changes" with scenarios {
-  command =
-    each("points m --within", "remove m --within", "add m --replace", "shift m 1 1 1 --within")
-  with_model(pyramid, () => {
-    before = model_file("mesh")
-    write_file("bad", "0 0\n20 0\n0 20\n1 1 x\n")
-    write_file("long", "0 0\n" + "#".repeat(64 << 10) + "\n")
-    write_file("short", "0 0\n20 20\n")
-    for (file, exit_code, message) in [
-      ("bad", 2, "the outline's line 4: {survey.Mistake.not_a_number.message}"),
-      ("long", 2, "the outline's line 2: {survey.Mistake.too_long.message}"),
-      ("short", 2, "an outline needs 3 to 10,000 corners"),
-      ("x", 3, `the outline can't be read: "x": no such file or folder`),
-    ] {
-      expect run_command("{command} {file}", input: "5 10 1\n") == refusal(exit_code, message)
-    }
-
-    expect model_file("mesh") == before
   })
 }
 
