@@ -1,14 +1,9 @@
 #!/bin/sh
-# Runs each command of the built program, $PROGRAM, on a model that's 20 times its memory. The survey
-# is a shuffled grid, where every cell is a tie, of a sloping plane, where every height is known.
+# Makes and reads a model that's 20 times its memory, with the built program, $PROGRAM. Removing and
+# shifting are left to large_removals.sh and large_shifts.sh. The survey is a shuffled grid, where
+# every cell is a tie, of a sloping plane, where every height is known.
 set -eu
-
-# Each command's peak resident memory, in KiB, is noted in the file `peaks`.
-terrain() { env time -q -a -o peaks -f "%M $1" "$PROGRAM" --memory 8M "$@"; }
-
-expect() {
-  [ "$1" = "$2" ] || { echo "expected '$2', but got '$1'"; exit 1; }
-}
+. "$(dirname "$0")/helpers.sh"
 
 awk 'BEGIN {
   for (i = 0; i < 1000000; i++) {
@@ -69,5 +64,5 @@ expect "$(env time -q -o peak -f %M "$PROGRAM" --memory 8K add pond gauges)" \
 expect "$(terrain height pond 4 4)" 999.000
 [ "$(cat peak)" -le 6144 ] || { echo "add took $(cat peak) KiB with --memory 8K"; exit 1; }
 
-# No command took twice its 8M. With the default of 128M, `add` and `check` take over 70M.
-awk '$1 > 16 * 1024 { print $2 " took " $1 " KiB"; over = 1 } END { exit over || NR == 0 }' peaks
+# With the default of 128M, `add` and `check` take over 70M.
+expect_little_memory

@@ -2,17 +2,10 @@
 # Removes and replaces a million points with the built program, $PROGRAM, in a model that's 20 times
 # its memory, and compares what's left with a new model.
 set -eu
+. "$(dirname "$0")/helpers.sh"
 
-# A command gets 40 s of processor time. Its peak resident memory, in KiB, is noted in `peaks`.
+# A command gets 40 s of processor time.
 ulimit -t 40
-terrain() { env time -q -a -o peaks -f "%M $1" "$PROGRAM" --memory 8M "$@"; }
-
-expect() {
-  [ "$1" = "$2" ] || { echo "expected '$2', but got '$1'"; exit 1; }
-}
-
-# This doesn't depend on the order of the triangles.
-triangles_sum() { terrain triangles "$1" | LC_ALL=C sort | cksum; }
 
 # A grid of 1,000 by 1,000, which is OFFSET metres east of the origin.
 grid() {
@@ -25,13 +18,8 @@ grid 0 > first
 terrain create model
 terrain add model first
 
-# A comb of 10,000 corners, whose teeth are as long as the model. They cover the odd columns.
-awk 'BEGIN {
-  for (i = 0; i < 2500; i++) {
-    x = 2 * int(i / 5) + 0.6 + 0.18 * (i % 5)
-    printf "%.2f -1\n%.2f 1000\n%.2f 1000\n%.2f -1\n", x, x, x + 0.08, x + 0.08
-  }
-}' > comb
+# The odd columns are taken out.
+comb_outline > comb
 expect "$(terrain points model --within comb | awk '$1 % 2 == 1 { n++ } END { print n, NR }')" \
   "500000 500000"
 expect "$(terrain remove model --within comb)" "500000 removed"
@@ -61,5 +49,4 @@ terrain check model
 expect "$(terrain points model | terrain remove model)" "1000000 removed, 0 not found"
 terrain check model
 
-# No command took twice its 8M.
-awk '$1 > 16 * 1024 { print $2 " took " $1 " KiB"; over = 1 } END { exit over || NR == 0 }' peaks
+expect_little_memory

@@ -2,17 +2,10 @@
 # Shifts a million points with the built program, $PROGRAM, in a model that's 20 times its memory,
 # and compares the result with a new model.
 set -eu
+. "$(dirname "$0")/helpers.sh"
 
-# A command gets 40 s of processor time. Its peak resident memory, in KiB, is noted in `peaks`.
+# A command gets 40 s of processor time.
 ulimit -t 40
-terrain() { env time -q -a -o peaks -f "%M $1" "$PROGRAM" --memory 8M "$@"; }
-
-expect() {
-  [ "$1" = "$2" ] || { echo "expected '$2', but got '$1'"; exit 1; }
-}
-
-# This doesn't depend on the order of the triangles.
-triangles_sum() { terrain triangles "$1" | LC_ALL=C sort | cksum; }
 
 awk 'BEGIN { for (i = 0; i < 1000000; i++) print i % 1000, int(i / 1000), i % 97 }' > grid
 terrain create model
@@ -28,15 +21,9 @@ expect "$(ls model)" terrain.mesh
 expect "$(terrain shift model -999999001 1000000000 0.001)" "1000000 moved"
 expect "$(cksum < model/terrain.mesh)" "$before"
 
-# A comb of 10,000 corners, whose teeth are as long as the model. They cover the odd columns.
-awk 'BEGIN {
-  for (i = 0; i < 2500; i++) {
-    x = 2 * int(i / 5) + 0.6 + 0.18 * (i % 5)
-    printf "%.2f -1\n%.2f 1000\n%.2f 1000\n%.2f -1\n", x, x, x + 0.08, x + 0.08
-  }
-}' > comb
-
-# They are raised, and then each lands on the next. Then half of each lands on a column that stays.
+# The odd columns are raised, and then each lands on the next. Then half of each lands on a column
+# that stays.
+comb_outline > comb
 expect "$(terrain shift model 0 0 1 --within comb)" "500000 moved"
 expect "$(terrain shift model 2 0 0 --within comb)" "500000 moved"
 expect "$(terrain shift model -1 500 2 --within comb)" "499000 moved, 249500 updated"
@@ -48,5 +35,4 @@ terrain create fresh
 expect "$(triangles_sum model)" "$(triangles_sum fresh)"
 terrain check model
 
-# No command took twice its 8M.
-awk '$1 > 16 * 1024 { print $2 " took " $1 " KiB"; over = 1 } END { exit over || NR == 0 }' peaks
+expect_little_memory

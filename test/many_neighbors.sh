@@ -1,14 +1,10 @@
 #!/bin/sh
 # Removes points that have very many neighbors, with the built program, $PROGRAM.
 set -eu
+. "$(dirname "$0")/helpers.sh"
 
-# A command gets 40 s of processor time. Its peak resident memory, in KiB, is noted in `peaks`.
+# A command gets 40 s of processor time.
 ulimit -t 40
-terrain() { env time -q -a -o peaks -f "%M $1" "$PROGRAM" --memory 8M "$@"; }
-
-expect() {
-  [ "$1" = "$2" ] || { echo "expected '$2', but got '$1'"; exit 1; }
-}
 
 terrain create model
 
@@ -30,5 +26,4 @@ awk 'BEGIN { for (i = 0; i < 200000; i++) print i % 100000, int(i / 100000) * 10
 terrain add model banks
 expect "$(terrain remove model banks)" "200000 removed, 0 not found"
 
-# No command took twice its 8M.
-awk '$1 > 16 * 1024 { print $2 " took " $1 " KiB"; over = 1 } END { exit over || NR == 0 }' peaks
+expect_little_memory

@@ -2,14 +2,11 @@
 # Looks for a survey's points among long, thin triangles, with the built program, $PROGRAM. Neither a
 # replacement nor a removal may take over twice as long as clearing the model and then adding to it.
 set -eu
+. "$(dirname "$0")/helpers.sh"
 
 # This notes a command's processor time in `seconds`, since other scripts run at the same time.
 timed() { env time -q -a -o seconds -f %U "$PROGRAM" "$@"; }
 take_seconds() { awk '{ sum += $1 } END { print sum }' seconds; rm seconds; }
-
-expect() {
-  [ "$1" = "$2" ] || { echo "expected '$2', but got '$1'"; exit 1; }
-}
 
 expect_in_time() {
   took=$(take_seconds)
