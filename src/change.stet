@@ -8,7 +8,6 @@ import ./outline { Outline }
 import ./page { page_size }
 import ./page_file
 import ./reach { clear_reach, is_any_within, replace_reach }
-import ./remove { remove }
 import ./shift { Offset, OutOfRange, shift_all, shift_within }
 import ./sorter { Sorted, Sorter }
 import ./survey
@@ -121,10 +120,7 @@ fn Change.apply(take self, edit mesh: Mesh, folder: Path, sorting_bytes: Int) ->
     }
     :remove_listed(going) => {
       var removed = 0
-      lookup.each_stored(edit mesh, going, folder, sorting_bytes, (edit searched, at) => {
-        removed += Int(remove(edit searched, at))
-      })
-
+      lookup.each_stored(edit mesh, going, :remove, folder, sorting_bytes, _ => { removed += 1 })
       "{removed} removed, {going.count() - removed} not found"
     }
     :remove_within(reach) => {

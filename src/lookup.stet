@@ -3,10 +3,9 @@
 // A walk from one to the next is usually short. But between two dense transects it can cross
 // thousands of thin triangles, which only an insertion would cut up. It's then quicker to sort the
 // mesh's points in with the locations, and see which come twice.
-import io
 import ./geometry { Location }
 import ./mesh { Mesh }
-import ./page { Damaged }
+import ./remove { remove }
 import ./scan
 import ./sorter { Sorted, Sorter }
 import ./walk { has_point_at }
@@ -14,29 +13,35 @@ import ./walk { has_point_at }
 // Reading and sorting a point takes about as long as this many steps of a walk.
 const steps_per_point = 12
 
-// Calls `visit` once with each wanted location that the mesh has. `visit` may remove that one
-// point.
+// What's done with each point that's found. Removing it here saves a second walk to it.
+pub type Action = keep | remove
+
+// Calls `visit` once with each wanted location that the mesh has, after taking the action there.
 //
 // It walks to one location after another, until that proves slow, and finds the rest by sorting.
 // One sorter gets `sorting_bytes`, and may make a file in `folder`.
 pub fn each_stored(
   edit mesh: Mesh,
   wanted: Sorted,
+  action: Action,
   folder: Path,
   sorting_bytes: Int,
-  visit: fn(edit Mesh, Location) fails Damaged | io.Error,
+  visit: fn(Location),
 ) {
-  stored = mesh.summary.points
+  (start, stored) = (mesh.steps_walked, mesh.summary.points)
   var rest = Sorter.new(folder, sorting_bytes, :removing)
-  var is_walking = true, walks = 0, steps = 0
+  var is_walking = true, walks = 0
   wanted.each_point(point => {
+    steps = mesh.steps_walked - start
     if is_walking and should_sort(steps, walks, wanted.count(), stored) { is_walking = false }
     if is_walking {
-      start = mesh.steps_walked
-      is_stored = has_point_at(edit mesh, point.at)
-      steps += mesh.steps_walked - start
+      is_stored = match action {
+        :keep => has_point_at(edit mesh, point.at)
+        :remove => remove(edit mesh, point.at)
+      }
+
       walks += 1
-      if is_stored { visit(edit mesh, point.at) }
+      if is_stored { visit(point.at) }
     } else {
       rest.add(point)
     }
@@ -44,7 +49,9 @@ pub fn each_stored(
 
   if not is_walking {
     scan.each_point(edit mesh, point => rest.add(point))
-    rest.finish().each_repeat(at => visit(edit mesh, at))
+    rest.finish().each_repeat(at => {
+      if action == :keep or remove(edit mesh, at) { visit(at) }
+    })
   }
 }
 

@@ -41,9 +41,7 @@ pub fn replace_reach(
   // Once the reach is cleared, nothing shows which of the survey's locations were there.
   before = mesh.summary.points
   var measured_again = 0
-  lookup.each_stored(edit mesh, survey, folder, sorting_bytes, (edit _, _) => {
-    measured_again += 1
-  })
+  lookup.each_stored(edit mesh, survey, :keep, folder, sorting_bytes, _ => { measured_again += 1 })
 
   _ = clear_reach(edit mesh, reach, folder, sorting_bytes)
   var locations = 0
